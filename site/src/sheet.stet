@@ -1,0 +1,97 @@
+// Lays the pleats out on the flat sheet.
+//
+// The sheet is a grid. Straight *lines* run along it, with a *strip* of paper between each two, and
+// a pleat is two strips. *Rows* run across it: one zigzag for each bend, and a straight edge at
+// each end. A *facet* is the part of one strip between two rows.
+import vectors { Vec2, vec2 }
+import ./profile { Profile, max_points }
+import ./spans { Depth, Span, fit_depth, nm_per_mm, spans_of }
+
+pub const max_pleats = 20
+pub const min_width_mm = 40
+pub const max_width_mm = 300
+
+pub type PleatCount = Int where 1 <= it <= max_pleats
+
+// How wide the folded form is, across its pleats.
+pub type Width = Int where min_width_mm <= it <= max_width_mm
+
+// Where a row meets a line.
+pub data Node { row: Int, line: Int } where 0 <= row < max_points and 0 <= line <= 2 * max_pleats
+
+// A place on the flat sheet in millimeters, with x across the pleats and y along them.
+pub type Flat = Vec2<F64>
+
+pub type Sheet {
+  pub readonly spans: List<Span>,
+  pub readonly depth: Depth,
+  pub readonly pleats: PleatCount,
+  folded_width: Width,
+}
+  claim every span in @spans { span.has_room(@depth) }
+  claim 1 <= @spans.size < max_points
+  claim @spans[0].start == 0 and @spans[@spans.size - 1].end == 0
+  claim every i in 1..@spans.size { @spans[i].start == @spans[i - 1].end }
+
+pub fn Sheet.new(profile: Profile, pleats: PleatCount, wanted: Depth, width: Width) -> Sheet {
+  // Only the depth gives way, and no more than it has to.
+  claim result.spans == spans_of(profile) and result.pleats == pleats
+  claim result.depth <= wanted
+  claim result.depth == wanted or any span in result.spans { not span.has_room(result.depth + 1) }
+
+  spans = spans_of(profile)
+  Sheet { depth: fit_depth(spans, wanted), spans, pleats, folded_width: width }
+}
+
+pub fn Sheet.strips(self) -> Int { @pleats * 2 }
+
+pub fn Sheet.depth_mm(self) -> F64 { F64(@depth) / 10.0 }
+
+// Each strip slopes from a ridge down to a valley, so it's wider than its share of the form.
+pub fn Sheet.strip_mm(self) -> F64 { @depth_mm().hypot(F64(@folded_width) / F64(@strips())) }
+
+pub fn Sheet.width_mm(self) -> F64 { @strip_mm() * F64(@strips()) }
+
+pub fn Sheet.length_mm(self) -> F64 { @row_mm(@spans.size) }
+
+// How far along the sheet the middle of a row is.
+pub fn Sheet.row_mm(self, row: Int) -> F64 { to_mm(@row_middle(row)) }
+
+pub fn Sheet.flat(self, node: Node) -> Flat {
+  vec2(F64(node.line) * @strip_mm(), to_mm(@along(node)))
+}
+
+// The corners of the facet that begins at this node.
+pub fn Sheet.facet(self, node: Node) -> List<Flat> {
+  Node { row, line } = node
+  [(row, line), (row, line + 1), (row + 1, line + 1), (row + 1, line)].map(((r, l)) => @flat(Node {
+    row: r,
+    line: l,
+  }))
+}
+
+// Whether a line stands toward the printed face, from this node to the next row. Lines take turns,
+// and each bend reverses them all.
+pub fn is_raised(node: Node) -> Bool { (node.row + node.line) % 2 == 1 }
+
+fn Sheet.row_middle(self, row: Int) -> Int { @spans[..row].sum(span => span.length) }
+
+fn Sheet.along(self, node: Node) -> Int {
+  require node.row <= @spans.size
+
+  lean = if node.row < @spans.size { @spans[node.row].start } else { 0 }
+  reach = @depth * lean
+  @row_middle(node.row) + if is_raised(node) { -reach } else { reach }
+}
+
+fn to_mm(nm: Int) -> F64 { F64(nm) / F64(nm_per_mm) }
+
+// On every line, every row comes at least 2 mm after each earlier one. A row runs straight from one
+// line to the next, so no zigzag touches another, or either end of the sheet.
+pub proof fn rows_never_cross(sheet: Sheet, earlier: Int, later: Int, line: Int) {
+  require 0 <= earlier < later <= sheet.spans.size, 0 <= line <= sheet.strips()
+  claim sheet.along(Node { row: earlier, line }) + 2_000_000
+    <= sheet.along(Node { row: later, line })
+
+  if earlier < later - 1 { rows_never_cross(sheet, earlier, later - 1, line) }
+}
