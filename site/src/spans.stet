@@ -21,8 +21,13 @@ pub type Depth = Int where 1 <= it <= max_depth_tenths
 pub type Lean = Int where -3_100_000 <= it <= 3_100_000
 pub type SpanLength = Int where 10 * nm_per_mm <= it <= 300 * nm_per_mm
 
+// A right angle's zigzag reaches half the depth.
+const right_angle_lean = F64(nm_per_mm / 10 / 2)
+
 // One straight piece of the profile, with the lean of the zigzag at each of its ends.
 pub data Span { length: SpanLength, start: Lean, end: Lean }
+
+pub fn Span.length_mm(self) -> F64 { F64(@length) / F64(nm_per_mm) }
 
 pub fn spans_of(profile: Profile) -> List<Span> {
   claim result.size == profile.points.size - 1
@@ -45,8 +50,11 @@ fn lean_at(profile: Profile, index: Int) -> Lean {
   turn = turn_at(before, point, after)
   lengths = distance(before, point) * distance(point, after)
   cotangent_of_half = (lengths + F64(turn.cosine)) / F64(turn.sine)
-  whole(cotangent_of_half * F64(nm_per_mm) / 20.0)
+  whole(cotangent_of_half * right_angle_lean)
 }
+
+// The cotangent of half the turn that has this lean.
+pub fn cotangent_of(lean: Lean) -> F64 { F64(lean) / right_angle_lean }
 
 fn distance(a: Point, b: Point) -> F64 { F64(a.distance_squared(b)).sqrt() }
 

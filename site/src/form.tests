@@ -1,0 +1,87 @@
+import ./creases { creases_of }
+import ./samples { Sketch, profile_of }
+import ./sheet { PleatCount, Width }
+import ./spans { Depth }
+
+type Percent = Int where 0 <= it <= 100
+data Trial { sketch: Sketch, pleats: PleatCount, depth: Depth, width: Width }
+
+fn Trial.form(self, percent: Percent) -> Form {
+  profile = @sketch.profile()
+  Form(Sheet(profile, @pleats, @depth, @width), profile, F64(percent) / 100.0)
+}
+
+// Where a node is, according to the facet that begins at `facet`.
+fn place_by(form: Form, facet: Node, node: Node) -> Place {
+  form.pose(facet).place(form.sheet.flat(node))
+}
+
+// The two facets on either side of a crease.
+fn beside(from: Node, to: Node) -> (Node, Node) {
+  if from.row == to.row {
+    (from, Node { ..from, row: from.row - 1 })
+  } else {
+    (from, Node { ..from, line: from.line - 1 })
+  }
+}
+
+test "a right angle is folded as worked out by hand" {
+  profile = profile_of([(0, 0), (0, 50), (30, 50)])
+  form = Form(Sheet(profile, 1, 80, 60), profile, 1.0)
+  facet = Node { row: 0, line: 0 }
+  corners = form.sheet.facet(facet).map(flat => form.pose(facet).place(flat))
+  expected = [
+    vec3(4.0, 0.0, -30.0), vec3(-4.0, 0.0, 0.0), vec3(-4.0, 46.0, 0.0), vec3(4.0, 54.0, -30.0),
+  ]
+
+  for i, corner in corners { expect (corner - expected[i]).length() < 1e-9 }
+}
+
+test "the paper never tears, however far it's folded" (trial: Trial, percent: Percent) {
+  form = trial.form(percent)
+  for crease in creases_of(form.sheet) {
+    (one, other) = beside(crease.from, crease.to)
+    for node in [crease.from, crease.to] {
+      expect (place_by(form, one, node) - place_by(form, other, node)).length() < 1e-6
+    }
+  }
+}
+
+test "each crease folds the way that it's marked" (trial: Trial, percent: Percent) {
+  if percent == 0 { return }
+  form = trial.form(percent)
+  for crease in creases_of(form.sheet) {
+    (one, other) = beside(crease.from, crease.to)
+    corners = form.sheet.facet(other)
+    middle = (corners[0] + corners[2]) / 2.0
+    away = form.pose(other).place(middle) - place_by(form, one, crease.from)
+
+    // Past a ridge, the paper drops away behind the printed face.
+    expect (away.dot(form.pose(one).normal()) < 0.0) == (crease.fold == :ridge)
+  }
+}
+
+test "the finished form passes through the profile, at any depth" (trial: Trial) {
+  form = trial.form(100)
+  last_row = form.sheet.spans.size - 1
+  for row, point in trial.sketch.profile().points {
+    facet = Node { row: min(row, last_row), line: 0 }
+    ends = [0, 1].map(line => place_by(form, facet, Node { row, line }))
+    middle = (ends[0] + ends[1]).xy() / 2.0
+    expect (middle - vec2(F64(point.x), F64(point.y))).length() < 0.1
+  }
+}
+
+test "the finished form is as wide as was asked" (trial: Trial) {
+  form = trial.form(100)
+  (first, last) = (Node { row: 0, line: 0 }, Node { row: 0, line: form.sheet.strips() - 1 })
+  far_edge = place_by(form, last, Node { ..last, line: last.line + 1 })
+  expect (far_edge.z - place_by(form, first, first).z).is_near(F64(trial.width), 1e-6)
+}
+
+test "the unfolded sheet lies level" (trial: Trial) {
+  form = trial.form(0)
+  for row in 0..form.sheet.spans.size {
+    expect form.pose(Node { row, line: 0 }).normal().y.abs().is_near(1.0, 1e-9)
+  }
+}
