@@ -1,0 +1,10 @@
+#pattern { width: 100%; height: 100% }
+#pattern path { fill: none; vector-effect: non-scaling-stroke; stroke-width: 1.2 }
+#pattern .paper { fill: #fffdf8; stroke: #4a443c; stroke-width: 1 }
+#pattern .ridge { stroke: var(--ridge); stroke-linecap: round }
+#pattern .valley { stroke: var(--valley); stroke-dasharray: 4 2.5 }
+
+.legend { display: flex; flex-wrap: wrap; gap: 0.25rem 1.25rem; margin: 0; padding: 0; list-style: none; font-size: 0.85rem }
+.legend li { display: flex; align-items: center; gap: 0.5rem; margin: 0 }
+.legend li::before { content: ""; width: 1.75rem; border-top: 2px solid var(--ridge) }
+.legend .valley::before { border-top: 2px dashed light-dark(var(--valley), #6aa7e8) }
