@@ -1,0 +1,43 @@
+// Convex polygons in a plane, given by their corners in either direction.
+import vectors { Vec2 }
+
+pub type Corner = Vec2<F64>
+
+// It's positive if the corners turn from x toward y.
+fn signed_area(corners: [Corner]) -> F64 {
+  var twice = 0.0
+  for i, corner in corners { twice += corner.cross(corners[(i + 1) % corners.size]) }
+  twice / 2.0
+}
+
+pub fn area(corners: [Corner]) -> F64 { signed_area(corners).abs() }
+
+pub fn middle(corners: [Corner]) -> Corner {
+  Corner { x: corners.sum(corner => corner.x), y: corners.sum(corner => corner.y) }
+    / F64(corners.size)
+}
+
+// The same polygon, with its corners turning from x toward y.
+pub fn wound(corners: [Corner]) -> List<Corner> {
+  if signed_area(corners) < 0.0 { corners.reversed() } else { corners }
+}
+
+// The part that two polygons share, which is empty if they're apart.
+pub fn overlap(subject: [Corner], window: [Corner]) -> List<Corner> {
+  edge = wound(window)
+  var kept: List<Corner> = subject
+  for i, from in edge { kept = left_of(kept, from, edge[(i + 1) % edge.size]) }
+  kept
+}
+
+fn left_of(corners: [Corner], from: Corner, to: Corner) -> List<Corner> {
+  var kept = List<Corner>()
+  for i, corner in corners {
+    next = corners[(i + 1) % corners.size]
+    (here, there) = ((to - from).cross(corner - from), (to - from).cross(next - from))
+    if here >= 0.0 { kept.push(corner) }
+    if here * there < 0.0 { kept.push(corner.mix(next, here / (here - there))) }
+  }
+
+  kept
+}
