@@ -29,11 +29,12 @@
 }
 
 .pleats-panel { grid-area: pleats }
+.form-panel { grid-area: form }
 .sheet-panel { grid-area: sheet }
 
 .panel { display: flex; flex-direction: column; gap: 0.5rem; min-width: 0 }
 .panel > header { display: flex; align-items: center; justify-content: space-between; gap: 0.5rem; min-height: 2rem }
-.panel h2 { margin: 0; font-size: 1.15rem; font-weight: 600 }
+.panel h2 { margin: 0; font-family: var(--font-heading); font-size: 1.15rem; font-weight: 600 }
 .panel p { margin: 0; font-size: 0.85rem }
 
 /* A well holds a drawing, and takes whatever height its panel has left. */

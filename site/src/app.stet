@@ -1,3 +1,4 @@
+import ./form_panel { FormPanel }
 import ./pleats_panel { PleatsPanel }
 import ./sheet_panel { SheetPanel }
 
@@ -11,6 +12,7 @@ view Page() {
     </header>
     <main class="bench">
       <PleatsPanel/>
+      <FormPanel/>
       <SheetPanel/>
     </main>
   </div>

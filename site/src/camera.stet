@@ -3,7 +3,7 @@ import vectors { vec3 }
 import ./pose { Place }
 
 // Both are in degrees. `around` goes round the upright axis, and `above` is over the horizon.
-pub data Camera { around: F64 = 52.0, above: F64 = 22.0 }
+pub data Camera { around: F64 = 60.0, above: F64 = 20.0 }
 
 pub fn Camera.turned(self, around: F64, above: F64) -> Camera {
   Camera { around: (@around + around).floor_mod(360.0), above: (@above + above).clamp(-90.0, 90.0) }
