@@ -28,6 +28,7 @@
   grid-template: "profile" "form" "pleats" "sheet" / minmax(0, 1fr);
 }
 
+.profile-panel { grid-area: profile }
 .pleats-panel { grid-area: pleats }
 .form-panel { grid-area: form }
 .sheet-panel { grid-area: sheet }

@@ -1,5 +1,7 @@
+import widgets/toasts
 import ./form_panel { FormPanel }
 import ./pleats_panel { PleatsPanel }
+import ./profile_panel { ProfilePanel }
 import ./sheet_panel { SheetPanel }
 
 view Page() {
@@ -11,9 +13,11 @@ view Page() {
       </hgroup>
     </header>
     <main class="bench">
+      <ProfilePanel/>
       <PleatsPanel/>
       <FormPanel/>
       <SheetPanel/>
     </main>
+    <toasts.ToastList/>
   </div>
 }

@@ -71,6 +71,6 @@ test "a drag turns the form, until it's let go" {
   tab.point_at(css("#form"), 150.0, 100.0)
   tab.pointer_up()
   dragged = facets_on(tab)
-  tab.point_at(css("#form"), 200.0, 150.0)
+  tab.point_at(css("#form"), 0.0, 50.0)
   expect dragged != before and facets_on(tab) == dragged
 }

@@ -2,7 +2,7 @@
 import icons { Icon }
 import ./design { Design, max_depth_mm }
 import ./sheet { max_pleats, max_width_mm, min_width_mm }
-import ./spans { fit_depth, max_depth_tenths }
+import ./spans { Span, fit_depth, max_depth_tenths }
 import ./studio
 
 pub view PleatsPanel() {
@@ -47,6 +47,7 @@ view Slider(label: Str, unit: Str = "", low: Int, high: Int, amount: Int, on.sli
       max={high}
       value={amount}
       on.input={on.slide(value)}
+      on.change={studio.commit()}
     />
     <span class="number" aria-hidden="true">"{amount}{unit}"</span>
   </div>
@@ -65,7 +66,8 @@ view DepthNote() {
       <Icon name={icons.triangle_alert}/>
       <span>
         <strong>"The pleats are held to {studio.sheet.depth_mm().to_fixed(1)} mm."</strong>
-        " Any deeper, and {collision(span, studio.sheet.spans.size)}. Sharper bends or longer spans make room."
+        " Any deeper, and {collision(studio.sheet.spans, span)}."
+        " {remedy(studio.sheet.spans, span)}"
       </span>
     } else {
       <Icon name={icons.check}/>
@@ -78,10 +80,16 @@ view DepthNote() {
 }
 
 // Span 0 runs from the start of the line to bend 1.
-fn collision(span: Int, span_count: Int) -> Text {
-  if 0 < span < span_count - 1 {
-    return "zigzags {span} and {span + 1} would run into each other"
+fn collision(spans: [Span], index: Int) -> Text {
+  if 0 < index < spans.size - 1 {
+    return "zigzags {index} and {index + 1} would run into each other"
   }
 
-  "zigzag {max(span, 1)} would run into the end of the sheet"
+  "zigzag {max(index, 1)} would run into the end of the sheet"
+}
+
+// The gentler of a span's two bends has the longer zigzag.
+fn remedy(spans: [Span], index: Int) -> Text {
+  bend = if spans[index].end.abs() > spans[index].start.abs() { index + 1 } else { index }
+  "For more room, sharpen bend {bend} or lengthen the yellow span."
 }

@@ -32,3 +32,23 @@ pub fn extent(shapes: [List<Corner>]) -> Corner {
   for corner in corners { (low, high) = (low.min(corner), high.max(corner)) }
   high - low
 }
+
+// The profile's points on the board, in millimeters with y going up.
+pub fn profile_on(tab: BrowserTab) -> List<(Int, Int)> {
+  path_at(tab, "#board .line")[0].map(at => (at.x.to_int_clamped(), 180 - at.y.to_int_clamped()))
+}
+
+pub const vault: List<(Int, Int)> = [
+  (20, 30), (32, 84), (68, 128), (120, 146), (172, 128), (208, 84), (220, 30),
+]
+
+pub fn point_on_board(tab: BrowserTab, x: Int, y: Int) {
+  tab.point_at(css("#board"), F64(x), F64(180 - y))
+}
+
+// Presses at one place on the board and moves to another, but doesn't let go.
+pub fn pull(tab: BrowserTab, from: (Int, Int), to: (Int, Int)) {
+  point_on_board(tab, from.0, from.1)
+  tab.pointer_down()
+  point_on_board(tab, to.0, to.1)
+}

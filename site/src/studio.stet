@@ -5,8 +5,29 @@ import ./presets { Preset }
 
 pub var current = Preset.vault.design()
 
+// The design as it was before the gesture that's under way, if there is one.
+var settled = Preset.vault.design()
+
+// The point of the profile that's picked out, in the editor and on the sheet.
+pub var selected: Int? = none
+
 pub live sheet = @current.sheet()
 pub live pattern = Pattern(@sheet)
 pub live tightest_spans = @current.tightest_spans()
 
+// Shows a design in the middle of a gesture, which ends with `commit` or `cancel`.
 pub fn preview(take design: Design) { @current = design }
+
+pub fn commit() { @settled = @current }
+
+pub fn cancel() {
+  @current = @settled
+  @selected = none
+}
+
+pub fn change(take design: Design) {
+  preview(design)
+  commit()
+}
+
+pub fn select(index: Int?) { @selected = index }

@@ -1,0 +1,92 @@
+import test_tabs { css, open_blank_tab, open_tab }
+import ./reading { path_at, point_on_board, profile_on, pull, vault }
+
+with test_tabs
+
+test "a point follows the drag from where it was taken, until it's let go" {
+  tab = open_tab("/")
+  pull(tab, (122, 143), (102, 167))
+  tab.pointer_up()
+  point_on_board(tab, 50, 50)
+  expect profile_on(tab) == vault[..3] + [(100, 170)] + vault[4..]
+  expect tab.texts(css("#board-hint")) == ["Bend 3 is 100 mm across and 170 mm up, and turns 83°."]
+  expect tab.is_focused("Bend 3")
+}
+
+test "a drag that begins on the bare board moves nothing" {
+  tab = open_tab("/")
+  pull(tab, (120, 40), (120, 140))
+  tab.pointer_up()
+  expect profile_on(tab) == vault and tab.is_disabled("Remove point")
+}
+
+test "pulling a + makes a bend there, and Escape takes it back" {
+  tab = open_tab("/")
+  pull(tab, (26, 57), (60, 50))
+  expect profile_on(tab) == vault[..1] + [(60, 50)] + vault[1..]
+  tab.press("escape")
+  point_on_board(tab, 70, 70)
+  tab.pointer_up()
+  expect profile_on(tab) == vault
+}
+
+test "a second finger is ignored, and a canceled touch changes nothing" {
+  tab = open_blank_tab()
+  tab.add_touch_screen()
+  tab.visit("/")
+  tab.finger_down(css("#board"), 20.0, 150.0)
+  tab.finger_move(css("#board"), 50.0, 170.0)
+  tab.finger_down(css("#board"), 120.0, 34.0, finger: 2)
+  tab.finger_move(css("#board"), 120.0, 70.0, finger: 2)
+  expect profile_on(tab) == [(50, 10)] + vault[1..]
+  tab.cancel_touch()
+  expect profile_on(tab) == vault
+}
+
+test "the keys move, add and remove points" {
+  tab = open_tab("/")
+  tab.press_in("Bend 1", "left")
+  tab.press("shift+up")
+  expect profile_on(tab)[1] == (31, 94)
+  tab.press("delete")
+  expect profile_on(tab) == vault[..1] + vault[2..]
+  tab.press_in("Add a bend in span 5", "enter")
+  expect profile_on(tab).size == 7 and tab.is_focused("Bend 5")
+}
+
+test "points can be removed until only the ends are left" {
+  tab = open_tab("/")
+  tab.focus("Bend 1")
+  for _ in 0..6 { tab.click("Remove point") }
+  expect profile_on(tab) == [(20, 30), (220, 30)]
+  expect tab.is_visible("A line needs both of its ends.")
+  expect tab.texts(css(".legend li")) == ["7 ridge folds", "6 valley folds"]
+}
+
+test "when zigzags would cross, the pleats get shallower and the profile stays" {
+  tab = open_tab("/")
+  expect tab.texts(css("#depth-note"))
+    == ["The zigzags stay clear. This profile has room for pleats 14.1 mm deep."]
+  expect tab.count(css("#board .tight")) == 0
+
+  // Bends 1 and 2 turn by 26.8° and 31.6°, and they're 56.9 mm apart.
+  tab.type("Depth", "40")
+  expect profile_on(tab) == vault
+  expect tab.texts(css("#depth-note")) == [
+    "The pleats are held to 14.1 mm. Any deeper, and zigzags 1 and 2 would run into each other."
+      + " For more room, sharpen bend 1 or lengthen the yellow span.",
+  ]
+
+  expect path_at(tab, "#board .line")[0][1..3] == path_at(tab, "#board .pleats + .tight")[0]
+}
+
+test "the depth that was asked for comes back when there's room again" {
+  tab = open_tab("/")
+  tab.press_in("The end", "shift+right")
+  expect tab.has_text(css("#depth-note"), "held to 10.7 mm. Any deeper, and zigzags 4 and 5")
+  expect tab.has_text(css("#depth-note"), "sharpen bend 5")
+  expect tab.value("Depth") == "14" and tab.texts(css("#sheet-size")) == ["267 × 338 mm"]
+  tab.press("shift+left")
+  expect tab.has_text(css("#depth-note"), "stay clear")
+  expect tab.texts(css("#sheet-size")) == ["295 × 335 mm"]
+}
