@@ -1,5 +1,6 @@
 // All that the folder chooses. The sheet and the form are worked out from it, and never write to
 // it.
+import ./outline { Outline }
 import ./profile { Profile }
 import ./sheet { PleatCount, Sheet, Width }
 import ./spans { max_depth_tenths }
@@ -14,6 +15,7 @@ pub data Design {
   // This is the depth that was asked for, which the pleats go back to whenever there's room.
   depth_mm: DepthMm,
   width_mm: Width,
+  outline: Outline = :rectangle,
 }
 
 pub fn Design.sheet(self) -> Sheet { Sheet(@profile, @pleats, @depth_mm * 10, @width_mm) }

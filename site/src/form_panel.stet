@@ -16,7 +16,7 @@ var percent_folded = 100.0
 
 // The bends turn fastest as the sheet leaves the table, so that part is slowed down.
 live progress = (@percent_folded / 100.0).pow(1.5)
-live model = Model(Form(studio.sheet, studio.current.profile, @progress))
+live model = Model(Form(studio.sheet, studio.current.profile, @progress), studio.current.outline)
 live scene = Scene(@model, @camera)
 
 action play() {

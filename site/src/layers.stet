@@ -9,12 +9,12 @@ import ./polygon { Corner }
 
 pub fn back_to_front(model: Model, lens: Lens) -> List<Facet> {
   // Every pleat looks the same, so the order that suits the first suits them all.
-  orders = [0, 1].map(line => order_within(model.strips[line], lens))
+  orders = model.whole_pleat.map(strip => order_within(strip, lens))
   var strips =
     List.filled_by(model.strips.size, line => orders[line % 2].map(row => model.strips[line][row]))
 
   if lens.near.z < 0.0 { strips.reverse() }
-  strips.flat_map(strip => strip)
+  strips.flat_map(strip => strip.filter(facet => facet.corners.size >= 3))
 }
 
 fn order_within(strip: [Facet], lens: Lens) -> List<Int> {

@@ -1,23 +1,22 @@
 // The crease pattern as it's drawn, in millimeters. The screen and the printer both show this.
-import vectors { vec2 }
 import ./creases { Fold, creases_of }
+import ./outline { Outline }
 import ./paths
+import ./polygon
 import ./sheet { Flat, Sheet }
 
 pub data Mark { from: Flat, to: Flat, fold: Fold }
 
 pub data Pattern { width: F64, length: F64, edge: List<Flat>, marks: List<Mark> }
 
-pub fn Pattern.new(sheet: Sheet) -> Pattern {
-  (width, length) = (sheet.width_mm(), sheet.length_mm())
-  edge: List<Flat> = [vec2(0.0, 0.0), vec2(width, 0.0), vec2(width, length), vec2(0.0, length)]
-  marks = creases_of(sheet).map(crease => Mark {
-    from: sheet.flat(crease.from),
-    to: sheet.flat(crease.to),
-    fold: crease.fold,
+pub fn Pattern.new(sheet: Sheet, outline: Outline) -> Pattern {
+  edge = polygon.wound(outline.edge(sheet))
+  marks = creases_of(sheet).filter_map(crease => {
+    (from, to) = try polygon.segment_within(sheet.flat(crease.from), sheet.flat(crease.to), edge)
+    some(Mark { from, to, fold: crease.fold })
   })
 
-  Pattern { width, length, edge, marks }
+  Pattern { width: sheet.width_mm(), length: sheet.length_mm(), edge, marks }
 }
 
 pub fn Pattern.count(self, fold: Fold) -> Int { @marks.count(mark => mark.fold == fold) }

@@ -41,3 +41,17 @@ fn left_of(corners: [Corner], from: Corner, to: Corner) -> List<Corner> {
 
   kept
 }
+
+// The part of a segment that's inside a polygon, which has to be `wound`.
+pub fn segment_within(from: Corner, to: Corner, edge: [Corner]) -> (Corner, Corner)? {
+  var start = from, end = to
+  for i, corner in edge {
+    side = edge[(i + 1) % edge.size] - corner
+    (here, there) = (side.cross(start - corner), side.cross(end - corner))
+    if here <= 0.0 and there <= 0.0 { return none }
+    if here < 0.0 { start = start.mix(end, here / (here - there)) }
+    if there < 0.0 { end = start.mix(end, here / (here - there)) }
+  }
+
+  (start, end)
+}

@@ -16,3 +16,10 @@ test "squares that are apart, or only touch, share no area" {
   expect overlap(square(0.0, 0.0), square(5.0, 0.0)).is_empty()
   expect area(overlap(square(0.0, 0.0), square(4.0, 0.0))) == 0.0
 }
+
+test "a segment is cut at both ends, or left out" {
+  window = square(0.0, 0.0)
+  expect segment_within(vec2(-4.0, 0.0), vec2(12.0, 4.0), window)
+    == some((vec2(0.0, 1.0), vec2(4.0, 2.0)))
+  expect segment_within(vec2(3.0, -2.0), vec2(6.0, 1.0), window) is none
+}

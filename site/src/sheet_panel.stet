@@ -1,5 +1,7 @@
 // The flat sheet with its creases.
 import extra/zoomable { Zoomable }
+import ./design { Design }
+import ./outline { Outline }
 import ./paths
 import ./studio
 
@@ -10,7 +12,18 @@ pub view SheetPanel() {
   <section class="panel sheet-panel" aria-labelledby="sheet-title">
     <header>
       <h2 id="sheet-title">"Sheet"</h2>
-      <p id="sheet-size" class="muted number">{@pattern.size_text()}</p>
+      <div class="segmented" role="group" aria-label="Cut the sheet to">
+        for outline in Outline.all {
+          <button
+            class="small"
+            aria-label="Cut to a {outline.name}"
+            aria-pressed={studio.current.outline == outline}
+            on.click={studio.change(Design { ..studio.current, outline })}
+          >
+            {outline.label}
+          </button>
+        }
+      </div>
     </header>
     <div class="well">
       <Zoomable label="The sheet" fills>
@@ -25,6 +38,7 @@ pub view SheetPanel() {
           <path class="valley" d={@pattern.path(:valley)}/>
         </svg>
       </Zoomable>
+      <p id="sheet-size" class="number">{@pattern.size_text()}</p>
     </div>
     <ul class="legend">
       <li class="ridge">{@pattern.count(:ridge).with_noun("ridge fold", "ridge folds")}</li>

@@ -12,7 +12,7 @@ var settled = Preset.vault.design()
 pub var selected: Int? = none
 
 pub live sheet = @current.sheet()
-pub live pattern = Pattern(@sheet)
+pub live pattern = Pattern(@sheet, @current.outline)
 pub live tightest_spans = @current.tightest_spans()
 
 // Shows a design in the middle of a gesture, which ends with `commit` or `cancel`.

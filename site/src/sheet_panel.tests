@@ -1,0 +1,32 @@
+import test_tabs { css, open_tab }
+import vectors { vec2 }
+import ./polygon
+import ./reading { facets_on, path_at }
+
+with test_tabs
+
+test "the sheet of a roof is drawn as worked out by hand" {
+  tab = open_tab("/")
+  for bend in ["Bend 5", "Bend 4", "Bend 2", "Bend 1"] { tab.press_in(bend, "delete") }
+  for _ in 0..16 { tab.press_in("Bend 1", "down") }
+  tab.type("Number", "1")
+  tab.type("Depth", "16")
+  tab.type("Spread", "60")
+
+  // The roof turns by a right angle, 141.42 mm along, so its zigzag reaches 8 mm each way.
+  expect tab.attribute(css("#pattern .paper"), "d") == "M0,0 68,0 68,282.84 0,282.84Z"
+  expect tab.attribute(css("#pattern .ridge"), "d")
+    == "M34,0 34,133.42M0,149.42 34,133.42M34,133.42 68,149.42"
+  expect tab.attribute(css("#pattern .valley"), "d") == "M34,133.42 34,282.84"
+}
+
+test "cutting to a leaf trims both the sheet and the form" {
+  tab = open_tab("/")
+  expect facets_on(tab).size == 84
+  tab.click("Cut to a leaf")
+  edge = path_at(tab, "#pattern .paper")[0]
+  expect edge.has(vec2(147.32, 0.0)) and edge.has(vec2(147.32, 334.39))
+  expect 0.6 < polygon.area(edge) / (294.64 * 334.39) < 0.75
+  expect 50 < facets_on(tab).size < 84
+  expect tab.texts(css("#sheet-size")) == ["295 × 335 mm"]
+}
