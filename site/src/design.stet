@@ -1,5 +1,6 @@
 // All that the folder chooses. The sheet and the form are worked out from it, and never write to
 // it.
+import ./display { Display }
 import ./outline { Outline }
 import ./profile { Profile }
 import ./sheet { PleatCount, Sheet, Width }
@@ -16,6 +17,7 @@ pub data Design {
   depth_mm: DepthMm,
   width_mm: Width,
   outline: Outline = :rectangle,
+  display: Display = Display {},
 }
 
 pub fn Design.sheet(self) -> Sheet { Sheet(@profile, @pleats, @depth_mm * 10, @width_mm) }

@@ -10,3 +10,13 @@
 .folding { display: flex; align-items: center; gap: 0.6rem; font-size: 0.85rem }
 .folding button { flex: none; margin-inline-end: 0.6rem }
 .folding input { flex: 1; min-width: 0; margin: 0 }
+
+.well.lit { background: radial-gradient(circle closest-side, #8a5220, #41260f 65%, #17100b 135%) }
+
+.hint { position: absolute; inset: 0.7rem auto auto 0.9rem; pointer-events: none }
+.toggles { position: absolute; inset: auto auto 0.7rem 0.9rem; display: flex; gap: 1.25rem; color: var(--foreground) }
+.toggles label { font-size: 0.85rem }
+
+.swatches { display: flex; gap: 0.55rem; padding-inline-end: 4px }
+.swatches button { width: 1.5rem; height: 1.5rem; min-height: 0; padding: 0; border: 1px solid #0003; border-radius: 50% }
+.swatches [aria-pressed="true"] { box-shadow: 0 0 0 2px var(--desk), 0 0 0 3.5px var(--foreground) }

@@ -2,9 +2,12 @@
 import icons { Icon }
 import extra/gestures
 import ./camera { Camera }
+import ./design { Design }
+import ./display { Display, Paper }
 import ./form { Form }
 import ./model { Model }
 import ./scene { Scene, Shape, picture_radius }
+import ./shading
 import ./studio
 
 const degrees_per_pixel = 0.4
@@ -14,10 +17,18 @@ const folding_ms = 2400.0
 var camera = Camera {}
 var percent_folded = 100.0
 
+live display = studio.current.display
+
 // The bends turn fastest as the sheet leaves the table, so that part is slowed down.
 live progress = (@percent_folded / 100.0).pow(1.5)
-live model = Model(Form(studio.sheet, studio.current.profile, @progress), studio.current.outline)
-live scene = Scene(@model, @camera)
+
+live model = Model(
+  Form(studio.sheet, studio.current.profile, @progress),
+  studio.current.outline,
+  @display.is_standing,
+)
+
+live scene = Scene(@model, @camera, @display)
 
 action play() {
   restart if running
@@ -50,9 +61,13 @@ pub view FormPanel() {
   <section class="panel form-panel" aria-labelledby="form-title">
     <header>
       <h2 id="form-title">"Form"</h2>
-      <p class="muted">"Drag to turn it."</p>
+      <Swatches/>
     </header>
-    <div class="well"><Picture/></div>
+    <div class="well" class.dark={@display.is_lit} class.lit={@display.is_lit}>
+      <Picture/>
+      <p class="hint muted">"Drag to turn it."</p>
+      <Toggles/>
+    </div>
     <div class="folding">
       <button class="small" on.click={play()}><Icon name={icons.play}/>"Fold it"</button>
       <span aria-hidden="true">"Flat"</span>
@@ -67,6 +82,46 @@ pub view FormPanel() {
       <span aria-hidden="true">"Folded"</span>
     </div>
   </section>
+}
+
+fn show_as(display: Display) { studio.change(Design { ..studio.current, display }) }
+
+view Swatches() {
+  <div class="swatches" role="group" aria-label="Paper">
+    for paper in Paper.all {
+      color = shading.sunlit(paper)
+      <button
+        class="plain"
+        aria-label="{paper.label} paper"
+        aria-pressed={@display.paper == paper}
+        style.background-color="rgb({color.x} {color.y} {color.z})"
+        on.click={show_as(Display { ..@display, paper })}
+      ></button>
+    }
+  </div>
+}
+
+view Toggles() {
+  <div class="toggles">
+    <label>
+      <input
+        type="checkbox"
+        role="switch"
+        checked={@display.is_standing}
+        on.change={show_as(Display { ..@display, is_standing: checked })}
+      />
+      "Stand on end"
+    </label>
+    <label>
+      <input
+        type="checkbox"
+        role="switch"
+        checked={@display.is_lit}
+        on.change={show_as(Display { ..@display, is_lit: checked })}
+      />
+      "Light inside"
+    </label>
+  </div>
 }
 
 view Picture() {

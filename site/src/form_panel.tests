@@ -1,6 +1,6 @@
 import test_tabs { BrowserTab, css, open_tab, wait }
 import ./polygon
-import ./reading { extent, facets_on }
+import ./reading { extent, facets_on, path_at }
 
 with test_tabs
 
@@ -73,4 +73,28 @@ test "a drag turns the form, until it's let go" {
   dragged = facets_on(tab)
   tab.point_at(css("#form"), 0.0, 50.0)
   expect dragged != before and facets_on(tab) == dragged
+}
+
+test "stood on end, the form is as tall as its spread" {
+  tab = small_vault()
+  tab.click("Stand on end")
+  turn_with(tab, "right", 6)
+  turn_with(tab, "up", 2)
+
+  // The feet are 200 mm apart, and the pleats stand out 3.9 mm past each.
+  size = extent(facets_on(tab))
+  expect (size.x / size.y).is_near(207.81 / 60.0, 0.002)
+}
+
+fn nearest_fill(tab: BrowserTab) -> Text? { tab.attribute(css(".facets path:last-child"), "fill") }
+
+test "the paper and the lamp change the colors, and not the shape" {
+  tab = small_vault()
+  (shape, coral) = (facets_on(tab), nearest_fill(tab))
+  tab.click("Moss paper")
+  moss = nearest_fill(tab)
+  expect not path_at(tab, ".shadow").is_empty()
+  tab.click("Light inside")
+  expect coral != moss and moss != nearest_fill(tab)
+  expect facets_on(tab) == shape and path_at(tab, ".shadow").is_empty()
 }

@@ -4,9 +4,9 @@ import ./samples { profile_of }
 import ./sheet { Sheet }
 
 // A scroll, whose long outer spans pass close to its short inner ones.
-fn scroll() -> Model {
+fn scroll(is_standing: Bool) -> Model {
   profile = profile_of([(230, 10), (10, 10), (10, 90), (90, 90), (90, 30), (40, 30), (40, 60)])
-  Model(Form(Sheet(profile, 2, 120, 90), profile, 1.0), :rectangle)
+  Model(Form(Sheet(profile, 2, 120, 90), profile, 1.0), :rectangle, is_standing)
 }
 
 // Follows the line of sight through a spot, and says how near it meets the facet, if it does.
@@ -25,9 +25,9 @@ fn hit(facet: Facet, spot: Corner, lens: Lens) -> F64? {
   if sides.all(side => side > 0.1) or sides.all(side => side < -0.1) { distance } else { none }
 }
 
-test "the last facet painted at a spot is the nearest" (around: u8, above: i8) {
+test "the last facet painted at a spot is the nearest" (around: u8, above: i8, is_standing: Bool) {
   lens = Camera {}.turned(F64(around) * 1.5, F64(above)).lens()
-  painted = back_to_front(scroll(), lens)
+  painted = back_to_front(scroll(is_standing), lens)
   expect painted.size == 24
   for target in painted {
     for corner in target.corners {

@@ -18,7 +18,7 @@ test "the model has just the paper that's inside the outline" (
   outline: Outline,
 ) {
   sheet = Sheet(sketch.profile(), pleats, depth, 150)
-  model = Model(Form(sheet, sketch.profile(), 1.0), outline)
+  model = Model(Form(sheet, sketch.profile(), 1.0), outline, false)
   area = model.strips.sum(strip => strip.sum(facet => area_of(facet)))
   expect area.is_near(polygon.area(outline.edge(sheet)), 1e-3)
 }

@@ -1,6 +1,7 @@
 // The picture of a model: flat shapes to paint in order, with the model's middle at the origin.
 import vectors { vec3 }
 import ./camera { Camera, Lens }
+import ./display { Display }
 import ./layers
 import ./model { Facet, Model }
 import ./paths
@@ -24,19 +25,19 @@ fn Shape.new(corners: [Corner], color: Color) -> Shape {
 
 pub data Scene { shadow: Text, shapes: List<Shape> }
 
-pub fn Scene.new(model: Model, camera: Camera) -> Scene {
+pub fn Scene.new(model: Model, camera: Camera, display: Display) -> Scene {
   lens = camera.lens()
   scale = picture_radius / model.radius
   facets = layers.back_to_front(model, lens)
   shapes = facets.map(
     facet => Shape(
       layers.outline(facet, lens).map(corner => corner * scale),
-      shading.in_daylight(facet, lens, model.radius),
+      shading.color_of(facet, lens, model.radius, display),
     )
   )
 
-  // From below, there's no floor.
-  if camera.above <= 0.0 { return Scene { shadow: "", shapes } }
+  // From below there's no floor, and with the lamp on there's no sun.
+  if camera.above <= 0.0 or display.is_lit { return Scene { shadow: "", shapes } }
   Scene { shadow: facets.map(facet => shadow_of(facet, lens, model.floor, scale)).join(""), shapes }
 }
 

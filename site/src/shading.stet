@@ -1,17 +1,31 @@
 // Works out the color of a facet.
 import vectors { Vec3, vec3 }
 import ./camera { Lens }
+import ./display { Display, Paper }
 import ./model { Facet }
 import ./pose { Place }
 
 // Red, green and blue, each from 0 to 255.
 pub type Color = Vec3<F64>
 
-// The colors of one face of the paper, in full light and in deep shade.
-data Tint { lit: Color, shaded: Color }
+pub table sunlit(paper: Paper) -> Color {
+  :coral  => vec3(255.0, 158.0, 112.0)
+  :moss   => vec3(176.0, 208.0, 104.0)
+  :indigo => vec3(140.0, 180.0, 232.0)
+  :gold   => vec3(255.0, 214.0, 102.0)
+  :ivory  => vec3(255.0, 252.0, 242.0)
+}
 
-const printed_face = Tint { lit: vec3(255.0, 158.0, 112.0), shaded: vec3(122.0, 36.0, 30.0) }
-const plain_face = Tint { lit: vec3(255.0, 252.0, 242.0), shaded: vec3(140.0, 118.0, 104.0) }
+table shaded(paper: Paper) -> Color {
+  :coral  => vec3(122.0, 36.0, 30.0)
+  :moss   => vec3(20.0, 66.0, 46.0)
+  :indigo => vec3(22.0, 32.0, 88.0)
+  :gold   => vec3(140.0, 72.0, 16.0)
+  :ivory  => vec3(140.0, 116.0, 98.0)
+}
+
+const bulb = vec3(1.0, 0.86, 0.56)
+const night = vec3(0.62, 0.36, 0.2)
 
 // The sun is over the viewer's left shoulder, and goes round with the camera.
 pub fn toward_sun(lens: Lens) -> Place {
@@ -19,14 +33,29 @@ pub fn toward_sun(lens: Lens) -> Place {
   (lens.right * -0.8 + vec3(0.0, 1.0, 0.0) + behind_viewer * 0.55).normalize_or_zero()
 }
 
-pub fn in_daylight(facet: Facet, lens: Lens, radius: F64) -> Color {
+// `radius` is the size of the model, whose middle is at the origin.
+pub fn color_of(facet: Facet, lens: Lens, radius: F64, display: Display) -> Color {
   shows_print = facet.normal.dot(lens.near) >= 0.0
   normal = if shows_print { facet.normal } else { -facet.normal }
-  tint = if shows_print { printed_face } else { plain_face }
+  paper = if shows_print { display.paper } else { Paper.ivory }
+  place = facet.middle() / radius
+  if display.is_lit {
+    (shaded(paper) * night).mix(sunlit(paper) * bulb, lamplight(place, normal, lens))
+  } else {
+    shaded(paper).mix(sunlit(paper), daylight(place, normal, lens))
+  }
+}
 
-  // Light wraps round paper, so facets that look away from the sun still differ. Far ones are
-  // dimmer.
+// Light wraps round paper, so facets that look away from the sun still differ. Far ones are dimmer.
+fn daylight(place: Place, normal: Place, lens: Lens) -> F64 {
   sun = (normal.dot(toward_sun(lens)) + 1.0) / 2.0
-  nearness = facet.middle().dot(lens.near) / radius
-  tint.shaded.mix(tint.lit, (0.1 + 0.5 * sun + 0.4 * sun * sun + 0.1 * nearness).clamp(0.0, 1.0))
+  (0.1 + 0.5 * sun + 0.4 * sun * sun + 0.1 * place.dot(lens.near)).clamp(0.0, 1.0)
+}
+
+// The bulb is at the origin. A face that looks at it is brighter than one that it shines through.
+fn lamplight(place: Place, normal: Place, lens: Lens) -> F64 {
+  facing = -normal.dot(place.normalize_or_zero())
+  strength = facing.abs() / (0.55 + place.length_squared())
+  if facing > 0.0 { return min(0.7 + 0.4 * strength, 1.0) }
+  min(0.08 + 0.85 * strength * (0.5 + 0.5 * normal.dot(lens.near)), 1.0)
 }
