@@ -3,6 +3,7 @@ import ./form_panel { FormPanel }
 import ./pleats_panel { PleatsPanel }
 import ./profile_panel { ProfilePanel }
 import ./sheet_panel { SheetPanel }
+import ./toolbar { Presets }
 
 view Page() {
   <div class="app">
@@ -11,6 +12,7 @@ view Page() {
         <h1>"Pleats from a Profile"</h1>
         <p>"Bend a line, and get the creases that fold one flat sheet into it."</p>
       </hgroup>
+      <Presets/>
     </header>
     <main class="bench">
       <ProfilePanel/>

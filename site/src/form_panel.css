@@ -13,6 +13,15 @@
 
 .well.lit { background: radial-gradient(circle closest-side, #8a5220, #41260f 65%, #17100b 135%) }
 
+.well.lit::after {
+  content: "";
+  position: absolute;
+  inset: 0;
+  background: radial-gradient(circle closest-side, #fff2c8, transparent 80%);
+  mix-blend-mode: soft-light;
+  pointer-events: none;
+}
+
 .hint { position: absolute; inset: 0.7rem auto auto 0.9rem; pointer-events: none }
 .toggles { position: absolute; inset: auto auto 0.7rem 0.9rem; display: flex; gap: 1.25rem; color: var(--foreground) }
 .toggles label { font-size: 0.85rem }

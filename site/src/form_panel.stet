@@ -54,6 +54,8 @@ fn turn_by_key(event: KeyEvent) {
   turn(right * degrees_per_key, down * degrees_per_key)
 }
 
+pub fn look_from(camera: Camera) { @camera = camera }
+
 // The form follows the hand, so the camera goes the other way.
 fn turn(right: F64, down: F64) { @camera = @camera.turned(-right, down) }
 

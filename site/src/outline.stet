@@ -7,7 +7,7 @@ pub table Outline | label: Str {
   leaf            | "Leaf"
 }
 
-const leaf_steps = 24
+const leaf_steps = 32
 
 // It's always convex, so it cuts each facet and each crease into one piece at most.
 pub fn Outline.edge(self, sheet: Sheet) -> List<Flat> {

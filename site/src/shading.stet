@@ -24,8 +24,8 @@ table shaded(paper: Paper) -> Color {
   :ivory  => vec3(140.0, 116.0, 98.0)
 }
 
-const bulb = vec3(1.0, 0.86, 0.56)
-const night = vec3(0.62, 0.36, 0.2)
+const bulb = vec3(1.0, 0.9, 0.62)
+const night = vec3(0.95, 0.36, 0.08)
 
 // The sun is over the viewer's left shoulder, and goes round with the camera.
 pub fn toward_sun(lens: Lens) -> Place {
@@ -52,10 +52,12 @@ fn daylight(place: Place, normal: Place, lens: Lens) -> F64 {
   (0.1 + 0.5 * sun + 0.4 * sun * sun + 0.1 * place.dot(lens.near)).clamp(0.0, 1.0)
 }
 
-// The bulb is at the origin. A face that looks at it is brighter than one that it shines through.
+// The bulb is at the origin. The paper glows most where it's near the bulb and square to its rays.
 fn lamplight(place: Place, normal: Place, lens: Lens) -> F64 {
-  facing = -normal.dot(place.normalize_or_zero())
-  strength = facing.abs() / (0.55 + place.length_squared())
-  if facing > 0.0 { return min(0.7 + 0.4 * strength, 1.0) }
-  min(0.08 + 0.85 * strength * (0.5 + 0.5 * normal.dot(lens.near)), 1.0)
+  squareness = normal.dot(place.normalize_or_zero()).abs()
+  glow = (0.45 + 0.55 * squareness) / (0.55 + 0.8 * place.length_squared())
+
+  // The far wall is seen from inside, where the light hasn't had to pass through the paper.
+  inside = (-place.dot(lens.near)).clamp(0.0, 0.4)
+  (glow * (0.55 + 0.45 * normal.dot(lens.near)) + inside * 1.2).clamp(0.0, 1.0)
 }

@@ -1,4 +1,5 @@
-#pattern { width: 100%; height: 100% }
+/* The padding keeps a long sheet clear of the size and the zoom buttons. */
+#pattern { width: 100%; height: 100%; padding-bottom: 2rem }
 #pattern path { fill: none; vector-effect: non-scaling-stroke; stroke-width: 1.2 }
 #pattern .paper { fill: #fffdf8; stroke: #4a443c; stroke-width: 1 }
 #pattern .ridge { stroke: var(--ridge); stroke-linecap: round }

@@ -30,4 +30,9 @@ pub fn change(take design: Design) {
   commit()
 }
 
+pub fn open(take design: Design) {
+  change(design)
+  @selected = none
+}
+
 pub fn select(index: Int?) { @selected = index }
