@@ -1,18 +1,25 @@
+import widgets/shortcuts
 import widgets/toasts
 import ./form_panel { FormPanel }
 import ./pleats_panel { PleatsPanel }
 import ./profile_panel { ProfilePanel }
 import ./sheet_panel { SheetPanel }
-import ./toolbar { Presets }
+import ./toolbar { Actions, Presets }
 
 view Page() {
-  <div class="app">
+  var listener = shortcuts.Listener()
+
+  <div
+    class="app"
+    on.keydown={if @listener.press(event, toolbar.commands) is some(id) { toolbar.run(id) }}
+  >
     <header class="masthead">
       <hgroup>
         <h1>"Pleats from a Profile"</h1>
         <p>"Bend a line, and get the creases that fold one flat sheet into it."</p>
       </hgroup>
       <Presets/>
+      <Actions/>
     </header>
     <main class="bench">
       <ProfilePanel/>

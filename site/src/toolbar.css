@@ -4,6 +4,8 @@
 .presets svg { width: 2.3rem; height: 1.75rem }
 .presets path { fill: none; stroke: var(--primary-text); stroke-width: 11; stroke-linecap: round; stroke-linejoin: round }
 
+.actions { display: flex; gap: 0.25rem }
+
 @media (max-width: 44rem) {
   .presets { order: 1; width: 100%; justify-content: space-between; gap: 0 }
   .presets button { min-width: 0; padding-inline: 0.35rem }

@@ -1,11 +1,50 @@
 // The buttons along the top of the page.
+import icons { Icon }
 import vectors { vec2 }
+import widgets/shortcuts { Command }
 import ./board
 import ./form_panel
 import ./paths
 import ./presets { Preset }
 import ./profile { Profile, board_height, board_width }
 import ./studio
+
+pub type Action = undo | redo
+
+pub const commands: List<Command<Action>> = [
+  Command { id: :undo, label: "Undo", keys: "mod+z" },
+  Command { id: :redo, label: "Redo", keys: "mod+shift+z" },
+]
+
+// In the middle of a drag, either one just takes the drag back.
+pub fn run(action: Action) {
+  if board.is_dragging { return board.abandon() }
+  match action {
+    :undo => studio.undo()
+    :redo => studio.redo()
+  }
+}
+
+pub view Actions() {
+  <div class="actions">
+    <button
+      class="ghost icon"
+      aria-label="Undo"
+      disabled={not studio.history.can_undo()}
+      on.click={run(:undo)}
+    >
+      <Icon name={icons.undo_2}/>
+    </button>
+    <button
+      class="ghost icon"
+      aria-label="Redo"
+      disabled={not studio.history.can_redo()}
+      on.click={run(:redo)}
+    >
+      <Icon name={icons.redo_2}/>
+    </button>
+  </div>
+}
 
 fn start_from(preset: Preset) {
   board.abandon()

@@ -1,5 +1,5 @@
 import test_tabs { css, open_tab }
-import ./reading { profile_on }
+import ./reading { point_on_board, profile_on, pull, vault }
 
 with test_tabs
 
@@ -14,4 +14,35 @@ test "a preset replaces the whole design, and is marked until its profile is cha
   expect tab.texts(css(".presets [aria-pressed=true]")) == ["Plain"]
   tab.press_in("The end", "up")
   expect tab.count(css(".presets [aria-pressed=true]")) == 0
+}
+
+test "Undo and Redo step through the changes, and a new change ends Redo" {
+  tab = open_tab("/")
+  expect tab.is_disabled("Undo") and tab.is_disabled("Redo")
+  tab.type("Number", "3")
+  tab.click("Plain")
+  tab.click("Plain")
+  tab.click("Undo")
+  expect profile_on(tab) == vault and tab.value("Number") == "3"
+  tab.press("ctrl+z")
+  expect tab.value("Number") == "7" and tab.is_disabled("Undo")
+  tab.press("ctrl+shift+z")
+  expect tab.value("Number") == "3" and tab.is_enabled("Redo")
+  tab.click("Cut to a leaf")
+  expect tab.is_disabled("Redo")
+}
+
+test "a whole drag is one step, and Undo in the middle of one takes back only that" {
+  tab = open_tab("/")
+  pull(tab, (20, 30), (10, 10))
+  point_on_board(tab, 40, 10)
+  tab.pointer_up()
+  pull(tab, (214, 57), (180, 50))
+  expect profile_on(tab).size == 8
+  tab.press("ctrl+z")
+  point_on_board(tab, 170, 40)
+  tab.pointer_up()
+  expect profile_on(tab) == [(40, 10)] + vault[1..]
+  tab.click("Undo")
+  expect profile_on(tab) == vault and tab.is_disabled("Undo")
 }
