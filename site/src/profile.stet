@@ -1,6 +1,5 @@
 // The bent line that the folder draws: a side view of the form, in whole millimeters, with y going
 // up.
-import json { Json }
 
 pub const board_width = 240
 pub const board_height = 180
@@ -8,7 +7,6 @@ pub const max_points = 20
 pub const min_span_mm = 10
 
 pub data Point { x: Int, y: Int }
-pub Point is Json
 
 pub fn Point.is_on_board(self) -> Bool { 0 <= @x <= board_width and 0 <= @y <= board_height }
 
@@ -44,7 +42,6 @@ pub fn is_foldable(points: [Point]) -> Bool {
 }
 
 pub type Profile { pub readonly points: List<Point> } where is_foldable(points)
-pub Profile is Json
 
 pub fn Profile.through(take points: List<Point>) -> Profile? {
   claim (result is none) == not is_foldable(points)

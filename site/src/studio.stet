@@ -1,13 +1,19 @@
 // The design that's being worked on, and what follows from it.
+import router
+import storage
 import extra/undo { History }
+import widgets/toasts
 import ./design { Design }
 import ./pattern { Pattern }
 import ./presets { Preset }
+import ./recipe
 
-pub var current = Preset.vault.design()
+live saved = storage.slot("design", "")
+
+pub var current = saved_design()
 
 // The design as it was before the gesture that's under way, if there is one.
-var settled = Preset.vault.design()
+var settled = saved_design()
 
 pub var history = History<Design>.new()
 
@@ -18,6 +24,28 @@ pub live sheet = @current.sheet()
 pub live pattern = Pattern(@sheet, @current.outline)
 pub live tightest_spans = @current.tightest_spans()
 
+fn saved_design() -> Design { recipe.read(@saved.value) else Preset.vault.design() }
+
+// A design from a link isn't saved until it's changed, so looking at one doesn't cost her her own.
+task open_link {
+  text = router.query("design") else return
+  shared = recipe.read(text) else return toasts.show(
+    "That link is damaged, so its design can't be shown.",
+    kind: :error,
+    duration: 0s,
+  )
+
+  @history.change(edit @settled, design => design = copy shared)
+  @current = shared
+}
+
+fn save() {
+  @saved.set(recipe.write(@settled))
+
+  // The link would bring its own design back at the next reload.
+  if router.query("design") is not none { router.replace("/") }
+}
+
 // Shows a design in the middle of a gesture, which ends with `commit` or `cancel`.
 pub fn preview(take design: Design) { @current = design }
 
@@ -26,6 +54,7 @@ pub fn commit() {
   if @current == @settled { return }
   @history.record(@settled)
   @settled = @current
+  save()
 }
 
 pub fn cancel() {
@@ -45,13 +74,13 @@ pub fn open(take design: Design) {
 
 pub fn undo() {
   commit()
-  @history.undo(edit @settled)
+  if @history.undo(edit @settled) { save() }
   cancel()
 }
 
 pub fn redo() {
   commit()
-  @history.redo(edit @settled)
+  if @history.redo(edit @settled) { save() }
   cancel()
 }
 

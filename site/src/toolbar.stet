@@ -1,12 +1,16 @@
 // The buttons along the top of the page.
+import browser { window }
 import icons { Icon }
+import router
 import vectors { vec2 }
 import widgets/shortcuts { Command }
+import widgets/toasts
 import ./board
 import ./form_panel
 import ./paths
 import ./presets { Preset }
 import ./profile { Profile, board_height, board_width }
+import ./recipe
 import ./studio
 
 pub type Action = undo | redo
@@ -22,6 +26,18 @@ pub fn run(action: Action) {
   match action {
     :undo => studio.undo()
     :redo => studio.redo()
+  }
+}
+
+action copy_link() {
+  skip if running
+
+  here = window.location
+  if await Clipboard.write("{here.origin}{here.pathname}?design={recipe.write(studio.current)}") {
+    toasts.show("A link to this design is copied.", kind: :success)
+  } else {
+    router.replace("/?design={recipe.write(studio.current)}")
+    toasts.show("This browser wouldn't copy the link, so it's in the address bar.")
   }
 }
 
@@ -43,6 +59,7 @@ pub view Actions() {
     >
       <Icon name={icons.redo_2}/>
     </button>
+    <button class="ghost" on.click={copy_link()}><Icon name={icons.link}/>"Copy link"</button>
   </div>
 }
 

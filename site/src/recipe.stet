@@ -1,0 +1,45 @@
+// A design as a short line of text, which is what's saved and what goes in a link. The points come
+// last, as in "7_14_220_rectangle_coral_lying_unlit_20-30_120-146_220-30".
+import ./design { DepthMm, Design }
+import ./display { Display, Paper }
+import ./outline { Outline }
+import ./profile { Point, Profile }
+import ./sheet { PleatCount, Width }
+
+pub fn write(design: Design) -> Text {
+  Display { paper, is_standing, is_lit } = design.display
+  stance = if is_standing { "standing" } else { "lying" }
+  light = if is_lit { "lit" } else { "unlit" }
+  points = design.profile.points.map(point => "{point.x}-{point.y}").join("_")
+  sizes = "{design.pleats}_{design.depth_mm}_{design.width_mm}"
+  "{sizes}_{design.outline.name}_{paper.name}_{stance}_{light}_{points}"
+}
+
+// Returns none unless the whole text is a design that can be folded.
+pub fn read(text: Str) -> Design? {
+  parts = text.split('_').list()
+  [pleats, depth, width, outline, paper, stance, light, ..] = parts else return none
+
+  var points = List<Point>()
+  for part in parts[7..] {
+    (x, y) = part.cut('-')
+    points.push(Point { x: try x.to_int(), y: try (try y).to_int() })
+  }
+
+  Design {
+    profile: try Profile.through(points),
+    pleats: try PleatCount.of(try pleats.to_int()),
+    depth_mm: try DepthMm.of(try depth.to_int()),
+    width_mm: try Width.of(try width.to_int()),
+    outline: try Outline.from_name(outline),
+    display: Display {
+      paper: try Paper.from_name(paper),
+      is_standing: try is_first(stance, "standing", "lying"),
+      is_lit: try is_first(light, "lit", "unlit"),
+    },
+  }
+}
+
+fn is_first(word: Str, first: Str, second: Str) -> Bool? {
+  if word == first or word == second { word == first } else { none }
+}

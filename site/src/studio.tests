@@ -1,0 +1,70 @@
+import test_tabs { css, open_tab }
+import ./reading { profile_on, vault }
+
+with test_tabs
+
+const roof_link = "/?design=3_9_150_leaf_gold_lying_unlit_0-0_50-50_100-0"
+const roof: List<(Int, Int)> = [(0, 0), (50, 50), (100, 0)]
+
+test "the design is still there after a reload, and so is an Undo" {
+  tab = open_tab("/")
+  tab.click("Ripple")
+  tab.type("Number", "11")
+  tab.type("Depth", "3")
+  tab.click("Undo")
+  ripple = profile_on(tab)
+  tab.reload()
+  expect profile_on(tab) == ripple and tab.value("Number") == "11" and tab.value("Depth") == "14"
+}
+
+test "a copied link shows a friend the same sheet" {
+  tab = open_tab("/")
+  tab.click("Leaf")
+  tab.press_in("Bend 2", "shift+up")
+  tab.click("Copy link")
+  (_, query) = (tab.copied() else "").cut('?')
+  friend = open_tab("/?{query else ""}", browser: "friend")
+  expect profile_on(friend) == profile_on(tab)
+  expect friend.attribute(css("#pattern .ridge"), "d") == tab.attribute(css("#pattern .ridge"), "d")
+}
+
+test "looking at a link leaves her own design saved, and Undo goes back to it" {
+  open_tab("/").type("Number", "11")
+  tab = open_tab(roof_link)
+  expect profile_on(tab) == roof and open_tab("/").value("Number") == "11"
+  tab.click("Undo")
+  tab.reload()
+  expect profile_on(tab) == vault and tab.value("Number") == "11"
+}
+
+test "a change to a linked design is kept, in place of the link" {
+  tab = open_tab(roof_link)
+  tab.type("Number", "5")
+  tab.reload()
+  expect profile_on(tab) == roof and tab.value("Number") == "5" and tab.address() == "/"
+}
+
+test "two tabs each keep their own design, and the last change is saved" {
+  (one, other) = (open_tab("/"), open_tab("/"))
+  one.type("Number", "2")
+  other.type("Spread", "90")
+  expect one.value("Spread") == "220" and other.value("Number") == "7"
+  one.reload()
+  expect one.value("Spread") == "90" and one.value("Number") == "7"
+}
+
+test "a damaged link is reported" {
+  tab = open_tab("/?design=3_9_150_leaf")
+  expect profile_on(tab) == vault
+  expect tab.is_visible("That link is damaged, so its design can't be shown.")
+}
+
+test "the page works when what's saved is damaged, or there's no room to save" {
+  tab = open_tab("/")
+  tab.store(:local, "design", "\"nonsense\"")
+  tab.reload()
+  expect profile_on(tab) == vault
+  tab.set_storage_full(true)
+  tab.click("Plain")
+  expect profile_on(tab).size == 2
+}
