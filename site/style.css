@@ -61,3 +61,4 @@
 .note strong { font-weight: 600 }
 .note.limited { background: color-mix(in srgb, var(--tight) 18%, var(--desk)) }
 .note.limited svg { color: var(--tight) }
+.note.clashing { background: color-mix(in srgb, var(--ridge) 18%, var(--desk)) }

@@ -52,6 +52,14 @@ pub fn Form.pose(self, node: Node) -> Pose {
   Pose { origin: anchor - unshifted.place(flat_anchor), heading, slope }
 }
 
+// Where a line meets each row, as seen from the side.
+pub fn Form.side_view(self, line: Int) -> List<Vec2<F64>> {
+  List.filled_by(@legs.size + 1, row => {
+    facet = Node { row: min(row, @legs.size - 1), line }
+    @pose(facet).place(@sheet.flat(Node { row, line })).xy()
+  })
+}
+
 // Each span's angle. As the form opens it also settles, so that the flat sheet lies level.
 fn headings(sheet: Sheet, first_heading: F64, progress: Progress) -> List<F64> {
   finished = first_heading + mean(sheet, turns_so_far(sheet, 1.0))

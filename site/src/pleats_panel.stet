@@ -34,6 +34,15 @@ pub view PleatsPanel() {
       on.slide={studio.preview(Design { ..studio.current, width_mm: value })}
     />
     <DepthNote/>
+    if studio.clash is not none {
+      <p id="clash-note" class="note clashing" role="status">
+        <Icon name={icons.circle_x}/>
+        <span>
+          <strong>"The paper runs into itself"</strong>
+          " at the red ring. Move the line apart there before you fold it."
+        </span>
+      </p>
+    }
   </section>
 }
 

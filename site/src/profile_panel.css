@@ -16,6 +16,7 @@
 #board .pleats { fill: #ffffff1f; stroke: #ffffff55; stroke-width: 0.4 }
 #board .tight { stroke: #f2b134; stroke-width: 5.5; opacity: 0.8 }
 #board .line { stroke: var(--chalk); stroke-width: 1.4 }
+#board .clash { fill: #ff5a4d55; stroke: #ff7a6b; stroke-width: 1 }
 
 .knob, .plus { cursor: grab; outline: none }
 .dragging, .dragging * { cursor: grabbing }

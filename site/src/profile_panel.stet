@@ -6,7 +6,6 @@ import ./form { Form }
 import ./paths
 import ./polygon
 import ./profile { Profile, board_height, board_width, max_points }
-import ./sheet { Node }
 import ./studio
 
 pub view ProfilePanel() {
@@ -54,11 +53,14 @@ view Board(profile: Profile) {
     on.mousedown={event.prevent_default()}
   >
     <path class="grid" d={grid()}/>
-    <path class="pleats" d={pleats_from_the_side(Form(studio.sheet, profile, 1.0))}/>
+    <path class="pleats" d={pleats_from_the_side(studio.finished_form)}/>
     for span in studio.tightest_spans {
       <path class="tight" d={paths.open(@places[span..span + 2])}/>
     }
     <path class="line" d={paths.open(@places)}/>
+    if studio.clash is some(place) {
+      <circle class="clash" cx={flipped(place).x} cy={flipped(place).y} r="10"/>
+    }
     for span in board.open_spans { <Plus profile={profile} span={span}/> }
     for index in 0..profile.points.size { <Knob profile={profile} index={index}/> }
   </svg>
@@ -119,13 +121,10 @@ fn flipped(place: Vec2<F64>) -> Vec2<F64> { vec2(place.x, F64(board_height) - pl
 
 // One strip hides all the others.
 fn pleats_from_the_side(form: Form) -> Text {
-  List
-    .filled_by(form.sheet.spans.size, row => {
-      node = Node { row, line: 0 }
-      corners = form.sheet.facet(node).map(flat => flipped(form.pose(node).place(flat).xy()))
-      paths.closed(polygon.wound(corners))
-    })
-    .join("")
+  (one, other) = (form.side_view(0).map(flipped), form.side_view(1).map(flipped))
+  facets =
+    List.filled_by(one.size - 1, i => polygon.wound([one[i], other[i], other[i + 1], one[i + 1]]))
+  facets.map(corners => paths.closed(corners)).join("")
 }
 
 // The squares are a centimeter across.

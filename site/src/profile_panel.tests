@@ -90,3 +90,12 @@ test "the depth that was asked for comes back when there's room again" {
   expect tab.has_text(css("#depth-note"), "stay clear")
   expect tab.texts(css("#sheet-size")) == ["295 × 335 mm"]
 }
+
+test "a line that crosses itself gets a warning, and a ring where it does" {
+  tab = open_tab("/?design=3_1_99_rectangle_gold_lying_unlit_0-50_90-50_90-100_50-100_50-45")
+  expect tab.has_text(css("#clash-note"), "The paper runs into itself")
+  y = (tab.attribute(css("#board .clash"), "cy") else "").to_float() else 0.0
+  expect y.is_near(130.0, 1.0)
+  tab.press_in("The end", "shift+up")
+  expect tab.count(css("#clash-note, #board .clash")) == 0
+}

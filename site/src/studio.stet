@@ -3,7 +3,9 @@ import router
 import storage
 import extra/undo { History }
 import widgets/toasts
+import ./clash { first_clash }
 import ./design { Design }
+import ./form { Form }
 import ./pattern { Pattern }
 import ./presets { Preset }
 import ./recipe
@@ -22,6 +24,8 @@ pub var selected: Int? = none
 
 pub live sheet = @current.sheet()
 pub live pattern = Pattern(@sheet, @current.outline)
+pub live finished_form = Form(@sheet, @current.profile, 1.0)
+pub live clash = first_clash(@finished_form)
 pub live tightest_spans = @current.tightest_spans()
 
 fn saved_design() -> Design { recipe.read(@saved.value) else Preset.vault.design() }
