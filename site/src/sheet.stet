@@ -61,6 +61,11 @@ pub fn Sheet.flat(self, node: Node) -> Flat {
   vec2(F64(node.line) * @strip_mm(), to_mm(@along(node)))
 }
 
+// A row's nodes, from one side of the sheet to the other.
+pub fn Sheet.row(self, row: Int) -> List<Flat> {
+  List.filled_by(@strips() + 1, line => @flat(Node { row, line }))
+}
+
 // The corners of the facet that begins at this node.
 pub fn Sheet.facet(self, node: Node) -> List<Flat> {
   Node { row, line } = node

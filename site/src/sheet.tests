@@ -6,9 +6,7 @@ fn staple() -> Sheet {
   Sheet(profile_of([(0, 0), (0, 50), (30, 50), (30, 10)]), 2, 80, 60)
 }
 
-fn row_of(sheet: Sheet, row: Int) -> List<F64> {
-  List.filled_by(sheet.strips() + 1, line => sheet.flat(Node { row, line }).y)
-}
+fn row_of(sheet: Sheet, row: Int) -> List<F64> { sheet.row(row).map(flat => flat.y) }
 
 test "the sheet is as long as the profile, and wider than the form" {
   expect staple().length_mm() == 120.0 and staple().width_mm() == 68.0

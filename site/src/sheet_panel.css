@@ -11,3 +11,7 @@
 .legend .valley::before { border-top: 2px dashed light-dark(var(--valley), #6aa7e8) }
 
 #sheet-size { position: absolute; inset: auto auto 0.75rem 0.6rem; padding: 0.1rem 0.4rem; border-radius: 6px; background: var(--well) }
+
+#pattern .tight { fill: #f2b13450 }
+#pattern .selected { stroke: #ff9e7099; stroke-width: 6; stroke-linejoin: round }
+.bend-numbers { fill: var(--muted-foreground); text-anchor: middle; dominant-baseline: central }

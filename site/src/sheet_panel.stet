@@ -7,7 +7,7 @@ import ./studio
 
 pub view SheetPanel() {
   live pattern = studio.pattern
-  live margin = max(@pattern.width, @pattern.length) * 0.03
+  live margin = max(@pattern.width, @pattern.length) * 0.06
 
   <section class="panel sheet-panel" aria-labelledby="sheet-title">
     <header>
@@ -34,8 +34,14 @@ pub view SheetPanel() {
           viewBox="{-@margin} {-@margin} {@pattern.width + 2.0 * @margin} {@pattern.length + 2.0 * @margin}"
         >
           <path class="paper" d={paths.closed(@pattern.edge)}/>
+          <Highlights/>
           <path class="ridge" d={@pattern.path(:ridge)}/>
           <path class="valley" d={@pattern.path(:valley)}/>
+          <g class="bend-numbers" font-size={@margin * 0.5}>
+            for row in 1..studio.sheet.spans.size {
+              <text x={-@margin / 2.0} y={paths.number(studio.sheet.row_mm(row))}>"{row}"</text>
+            }
+          </g>
         </svg>
       </Zoomable>
       <p id="sheet-size" class="number">{@pattern.size_text()}</p>
@@ -45,4 +51,19 @@ pub view SheetPanel() {
       <li class="valley">{@pattern.count(:valley).with_noun("valley fold", "valley folds")}</li>
     </ul>
   </section>
+}
+
+// Shows on the sheet what's picked out on the board: the selected bend, and any span that's tight.
+view Highlights() {
+  live sheet = studio.sheet
+
+  <clipPath id="sheet-edge"><path d={paths.closed(studio.pattern.edge)}/></clipPath>
+  <g clip-path="url(#sheet-edge)">
+    for span in studio.tightest_spans {
+      <path class="tight" d={paths.closed(@sheet.row(span) + @sheet.row(span + 1).reversed())}/>
+    }
+    if studio.selected is some(row) and 0 < row < @sheet.spans.size {
+      <path class="selected" d={paths.open(@sheet.row(row))}/>
+    }
+  </g>
 }

@@ -30,3 +30,17 @@ test "cutting to a leaf trims both the sheet and the form" {
   expect 50 < facets_on(tab).size < 84
   expect tab.texts(css("#sheet-size")) == ["295 × 335 mm"]
 }
+
+test "the sheet numbers its zigzags, and marks the selected one and the tight span" {
+  tab = open_tab("/?design=1_24_80_rectangle_gold_lying_unlit_0-0_0-50_20-50_20-10")
+  expect tab.texts(css(".bend-numbers text")) == ["1", "2"]
+  expect tab.attribute(css(".bend-numbers text", text: "2"), "y") == "70"
+
+  // The pleats are held to 18 mm, which leaves 2 mm between the tips.
+  expect tab.attribute(css("#pattern .tight"), "d")
+    == "M0,59 43.86,41 87.73,59 87.73,61 43.86,79 0,61Z"
+  tab.focus("Bend 2")
+  expect tab.attribute(css("#pattern .selected"), "d") == "M0,61 43.86,79 87.73,61"
+  tab.focus("The end")
+  expect tab.count(css("#pattern .selected")) == 0
+}
