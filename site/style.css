@@ -62,3 +62,11 @@
 .note.limited { background: color-mix(in srgb, var(--tight) 18%, var(--desk)) }
 .note.limited svg { color: var(--tight) }
 .note.clashing { background: color-mix(in srgb, var(--ridge) 18%, var(--desk)) }
+
+/* Paper gets only the printout. */
+
+@page { size: portrait; margin: 10mm }
+
+@media print {
+  .app { display: none }
+}

@@ -2,6 +2,7 @@ import widgets/shortcuts
 import widgets/toasts
 import ./form_panel { FormPanel }
 import ./pleats_panel { PleatsPanel }
+import ./printing { Printout }
 import ./profile_panel { ProfilePanel }
 import ./sheet_panel { SheetPanel }
 import ./toolbar { Actions, Presets }
@@ -9,24 +10,24 @@ import ./toolbar { Actions, Presets }
 view Page() {
   var listener = shortcuts.Listener()
 
-  <div
-    class="app"
-    on.keydown={if @listener.press(event, toolbar.commands) is some(id) { toolbar.run(id) }}
-  >
-    <header class="masthead">
-      <hgroup>
-        <h1>"Pleats from a Profile"</h1>
-        <p>"Bend a line, and get the creases that fold one flat sheet into it."</p>
-      </hgroup>
-      <Presets/>
-      <Actions/>
-    </header>
-    <main class="bench">
-      <ProfilePanel/>
-      <PleatsPanel/>
-      <FormPanel/>
-      <SheetPanel/>
-    </main>
-    <toasts.ToastList/>
+  <div on.keydown={if @listener.press(event, toolbar.commands) is some(id) { toolbar.run(id) }}>
+    <div class="app">
+      <header class="masthead">
+        <hgroup>
+          <h1>"Pleats from a Profile"</h1>
+          <p>"Bend a line, and get the creases that fold one flat sheet into it."</p>
+        </hgroup>
+        <Presets/>
+        <Actions/>
+      </header>
+      <main class="bench">
+        <ProfilePanel/>
+        <PleatsPanel/>
+        <FormPanel/>
+        <SheetPanel/>
+      </main>
+      <toasts.ToastList/>
+    </div>
+    <Printout/>
   </div>
 }

@@ -3,6 +3,7 @@ import extra/zoomable { Zoomable }
 import ./design { Design }
 import ./outline { Outline }
 import ./paths
+import ./printing { PrintButton }
 import ./studio
 
 pub view SheetPanel() {
@@ -45,11 +46,12 @@ pub view SheetPanel() {
         </svg>
       </Zoomable>
       <p id="sheet-size" class="number">{@pattern.size_text()}</p>
+      <ul class="legend">
+        <li class="ridge">{@pattern.count(:ridge).with_noun("ridge fold", "ridge folds")}</li>
+        <li class="valley">{@pattern.count(:valley).with_noun("valley fold", "valley folds")}</li>
+      </ul>
     </div>
-    <ul class="legend">
-      <li class="ridge">{@pattern.count(:ridge).with_noun("ridge fold", "ridge folds")}</li>
-      <li class="valley">{@pattern.count(:valley).with_noun("valley fold", "valley folds")}</li>
-    </ul>
+    <div class="row"><PrintButton/></div>
   </section>
 }
 
