@@ -1,10 +1,13 @@
 // The flat sheet with its creases.
+import browser
+import icons { Icon }
 import extra/zoomable { Zoomable }
 import ./design { Design }
 import ./outline { Outline }
 import ./paths
 import ./printing { PrintButton }
 import ./studio
+import ./svg_file { svg_of }
 
 pub view SheetPanel() {
   live pattern = studio.pattern
@@ -51,7 +54,15 @@ pub view SheetPanel() {
         <li class="valley">{@pattern.count(:valley).with_noun("valley fold", "valley folds")}</li>
       </ul>
     </div>
-    <div class="row"><PrintButton/></div>
+    <div class="row">
+      <PrintButton/>
+      <button
+        class="small"
+        on.click={Files.download(File([svg_of(@pattern).text()], "pleats.svg"))}
+      >
+        <Icon name={icons.download}/>"Save as SVG"
+      </button>
+    </div>
   </section>
 }
 

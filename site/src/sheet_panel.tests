@@ -44,3 +44,17 @@ test "the sheet numbers its zigzags, and marks the selected one and the tight sp
   tab.focus("The end")
   expect tab.count(css("#pattern .selected")) == 0
 }
+
+test "the saved file has the sheet at its true size, with a path for each kind of line" {
+  tab = open_tab("/?design=1_16_60_rectangle_gold_lying_unlit_0-0_0-50_30-50")
+  tab.click("Save as SVG")
+  [file] = tab.downloads() else panic("there should be one file")
+  expect file.name == "pleats.svg"
+  expect file.text() == """
+    <svg xmlns="http://www.w3.org/2000/svg" width="68mm" height="80mm" viewBox="0 0 68 80" fill="none" stroke-width="0.3">
+      <path id="cut" stroke="black" d="M0,0 68,0 68,80 0,80Z"/>
+      <path id="ridges" stroke="#c23b22" d="M34,0 34,42M0,58 34,42M34,42 68,58"/>
+      <path id="valleys" stroke="#1f63ad" stroke-dasharray="1.6 1.1" d="M34,42 34,80"/>
+    </svg>
+    """
+}
