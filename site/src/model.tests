@@ -22,3 +22,22 @@ test "the model has just the paper that's inside the outline" (
   area = model.strips.sum(strip => strip.sum(facet => area_of(facet)))
   expect area.is_near(polygon.area(outline.edge(sheet)), 1e-3)
 }
+
+test "each facet has the sides and diagonals that it has on the sheet" (
+  sketch: Sketch,
+  depth: Depth,
+  progress: u8,
+  is_standing: Bool,
+) {
+  sheet = Sheet(sketch.profile(), 3, depth, 150)
+  model = Model(Form(sheet, sketch.profile(), F64(progress) / 255.0), :rectangle, is_standing)
+  for line, strip in model.strips {
+    for row, facet in strip {
+      flats = sheet.facet(Node { row, line })
+      for (i, j) in [(0, 1), (1, 2), (2, 3), (3, 0), (0, 2), (1, 3)] {
+        folded = (facet.corners[i] - facet.corners[j]).length()
+        expect folded.is_near((flats[i] - flats[j]).length(), 1e-9)
+      }
+    }
+  }
+}

@@ -109,7 +109,7 @@ fn name_of(profile: Profile, index: Int) -> Text {
 
 fn position_of(profile: Profile, index: Int) -> Text {
   point = profile.points[index]
-  position = "is {point.x} mm across and {point.y} mm up"
+  position = "is at ({point.x}, {point.y}) mm"
   if not profile.is_bend(index) { return "{position}." }
   "{position}, and turns {profile.degrees_at(index).abs().to_fixed(0)}°."
 }

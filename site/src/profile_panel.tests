@@ -9,7 +9,7 @@ test "a point follows the drag from where it was taken, until it's let go" {
   tab.pointer_up()
   point_on_board(tab, 50, 50)
   expect profile_on(tab) == vault[..3] + [(100, 170)] + vault[4..]
-  expect tab.texts(css("#board-hint")) == ["Bend 3 is 100 mm across and 170 mm up, and turns 83°."]
+  expect tab.texts(css("#board-hint")) == ["Bend 3 is at (100, 170) mm, and turns 83°."]
   expect tab.is_focused("Bend 3")
 }
 
