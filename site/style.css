@@ -43,7 +43,7 @@
 .well > :first-child { position: absolute; inset: 0; width: 100%; height: 100% }
 
 @media (min-width: 44rem) {
-  .bench { grid-template: "profile form" "pleats sheet" minmax(32rem, auto) / minmax(0, 1fr) minmax(0, 1fr) }
+  .bench { grid-template: "profile pleats" "form sheet" minmax(32rem, auto) / minmax(0, 1fr) minmax(0, 1fr) }
 }
 
 @media (min-width: 68rem) {

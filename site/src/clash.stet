@@ -12,7 +12,9 @@ const touch_mm = 0.2
 
 pub fn first_clash(form: Form) -> Corner? {
   (one, other) = (form.side_view(0), form.side_view(1))
-  for step in 0..=slices {
+
+  // Going out from the middle finds a crossing of the profile itself first, where she can see it.
+  for step in List.filled_by(slices + 1, i => i).sorted_by(i => (i - slices / 2).abs()) {
     slice = List.filled_by(one.size, i => one[i].mix(other[i], F64(step) / F64(slices)))
     for i in 2..slice.size - 1 {
       for j in 0..i - 1 {

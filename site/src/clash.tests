@@ -9,8 +9,8 @@ fn clash_of(pairs: [(Int, Int)], depth: Depth) -> Corner? {
 }
 
 test "a loop clashes where it crosses" {
-  place = clash_of([(0, 50), (100, 50), (100, 100), (50, 100), (50, 0)], 10) else panic("missed")
-  expect (place - vec2(50.0, 50.0)).length() < 1.0
+  place = clash_of([(0, 50), (100, 50), (100, 100), (50, 100), (50, 0)], 200) else panic("missed")
+  expect (place - vec2(50.0, 50.0)).length() < 1e-6
 }
 
 test "deep pleats can clash where the profile doesn't" {
