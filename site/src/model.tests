@@ -41,3 +41,11 @@ test "each facet has the sides and diagonals that it has on the sheet" (
     }
   }
 }
+
+test "the model rests on its floor, and just fits its ball" (sketch: Sketch, is_standing: Bool) {
+  model =
+    Model(Form(Sheet(sketch.profile(), 2, 80, 150), sketch.profile(), 1.0), :leaf, is_standing)
+  corners = model.strips.flat_map(strip => strip.flat_map(facet => facet.corners))
+  expect corners.map(corner => corner.y).min() == model.floor
+  expect corners.map(corner => corner.length()).max() == model.radius
+}

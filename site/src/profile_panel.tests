@@ -38,6 +38,7 @@ test "a second finger is ignored, and a canceled touch changes nothing" {
   tab.finger_move(css("#board"), 50.0, 170.0)
   tab.finger_down(css("#board"), 120.0, 34.0, finger: 2)
   tab.finger_move(css("#board"), 120.0, 70.0, finger: 2)
+  tab.finger_up(finger: 2)
   expect profile_on(tab) == [(50, 10)] + vault[1..]
   tab.cancel_touch()
   expect profile_on(tab) == vault
@@ -98,4 +99,24 @@ test "a line that crosses itself gets a warning, and a ring where it does" {
   expect y.is_near(130.0, 1.0)
   tab.press_in("The end", "shift+up")
   expect tab.count(css("#clash-note, #board .clash")) == 0
+}
+
+test "the note names the zigzag that would run off either end of the sheet" {
+  for (points, bend) in [("0-0_0-12_90-12_90-90", 1), ("0-90_0-0_90-0_90-12", 2)] {
+    tab = open_tab("/?design=3_30_99_rectangle_gold_lying_unlit_{points}")
+    expect tab.texts(css("#depth-note")) == [
+      "The pleats are held to 20.0 mm. Any deeper, and zigzag {bend} would run into the end of the"
+        + " sheet. For more room, sharpen bend {bend} or lengthen the yellow span.",
+    ]
+  }
+}
+
+test "the band behind the line shows the pleats at their depth" {
+  tab = open_tab("/?design=3_8_99_rectangle_gold_lying_unlit_10-0_10-50_40-50")
+  corners =
+    path_at(tab, "#board .pleats").map(facet => facet.map(at => (at.x, 180.0 - at.y)).sorted())
+  expect corners == [
+    [(6.0, 0.0), (6.0, 46.0), (14.0, 0.0), (14.0, 54.0)],
+    [(6.0, 46.0), (14.0, 54.0), (40.0, 46.0), (40.0, 54.0)],
+  ]
 }
