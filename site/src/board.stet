@@ -45,7 +45,7 @@ pub fn place_of(profile: Profile, handle: Handle) -> Vec2<F64> {
 
 pub fn press(event: PointerEvent) {
   if event.button != 0 or @is_dragging { return }
-  handle = handle_under(event) else return studio.select(none)
+  handle = handle_under(event) else return pick_nothing()
   offset = place_of(studio.current.profile, handle) - on_board(event)
   index = match handle {
     :point(i) => i
@@ -131,6 +131,12 @@ fn preview_bend(span: Int) -> Int {
 fn pick(index: Int) {
   studio.select(index)
   Window.focus("point-{index}")
+}
+
+// A point that kept the focus could still be deleted by a key.
+fn pick_nothing() {
+  studio.select(none)
+  Window.focus("board")
 }
 
 fn with_profile(profile: Profile) -> Design { Design { ..studio.current, profile } }

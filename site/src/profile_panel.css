@@ -7,6 +7,7 @@
   width: 100%;
   border-radius: 12px;
   background: var(--mat);
+  outline: none;
   touch-action: none;
   user-select: none;
 }

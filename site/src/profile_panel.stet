@@ -41,6 +41,7 @@ view Board(profile: Profile) {
   <svg
     id="board"
     role="group"
+    tabindex="-1"
     aria-label="The profile. The arrow keys move a point, and Delete removes it."
     class.dragging={board.is_dragging}
     viewBox="{-margin_mm} {-margin_mm} {picture_width} {picture_height}"

@@ -13,10 +13,12 @@ test "a point follows the drag from where it was taken, until it's let go" {
   expect tab.is_focused("Bend 3")
 }
 
-test "a drag that begins on the bare board moves nothing" {
+test "a drag that begins on the bare board moves nothing, and lets go of the selected point" {
   tab = open_tab("/")
+  tab.click("Bend 2")
   pull(tab, (120, 40), (120, 140))
   tab.pointer_up()
+  tab.press("delete")
   expect profile_on(tab) == vault and tab.is_disabled("Remove point")
 }
 
