@@ -5,7 +5,7 @@ import ./sheet { Sheet }
 import ./spans { Depth }
 
 fn clash_of(pairs: [(Int, Int)], depth: Depth) -> Corner? {
-  first_clash(Form(Sheet(profile_of(pairs), 3, depth, 100), profile_of(pairs), 1.0))
+  first_clash(Form(Sheet(profile_of(pairs), 3, depth, 100), 1.0))
 }
 
 test "a loop clashes where it crosses" {
@@ -21,6 +21,6 @@ test "deep pleats can clash where the profile doesn't" {
 test "no preset clashes, though the lampshade's ends meet" {
   for preset in Preset.all {
     design = preset.design()
-    expect first_clash(Form(design.sheet(), design.profile, 1.0)) is none
+    expect first_clash(Form(design.sheet(), 1.0)) is none
   }
 }

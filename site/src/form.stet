@@ -4,7 +4,6 @@
 // half of each turn has that same fraction of its value, and no facet has to bend or stretch.
 import vectors { Vec2, vec2, vec3 }
 import ./pose { Direction, Place, Pose }
-import ./profile { Profile }
 import ./sheet { Node, Sheet, is_raised }
 import ./spans
 
@@ -18,9 +17,10 @@ data Leg { start: Vec2<F64>, heading: Direction }
 
 pub type Form { pub readonly sheet: Sheet, legs: List<Leg>, depth_mm: F64 }
 
-// The sheet has to be the one that was made from this profile.
-pub fn Form.new(take sheet: Sheet, profile: Profile, progress: Progress) -> Form {
-  (first, second) = (profile.points[0], profile.points[1])
+pub fn Form.new(take sheet: Sheet, progress: Progress) -> Form {
+  claim result.sheet == sheet
+
+  (first, second) = (sheet.profile.points[0], sheet.profile.points[1])
   first_heading = F64(second.y - first.y).atan2(F64(second.x - first.x))
 
   var legs = List<Leg>(), start = vec2(F64(first.x), F64(first.y))

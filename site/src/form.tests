@@ -7,8 +7,7 @@ type Percent = Int where 0 <= it <= 100
 data Trial { sketch: Sketch, pleats: PleatCount, depth: Depth, width: Width }
 
 fn Trial.form(self, percent: Percent) -> Form {
-  profile = @sketch.profile()
-  Form(Sheet(profile, @pleats, @depth, @width), profile, F64(percent) / 100.0)
+  Form(Sheet(@sketch.profile(), @pleats, @depth, @width), F64(percent) / 100.0)
 }
 
 // Where a node is, according to the facet that begins at `facet`.
@@ -27,7 +26,7 @@ fn beside(from: Node, to: Node) -> (Node, Node) {
 
 test "a right angle is folded as worked out by hand" {
   profile = profile_of([(0, 0), (0, 50), (30, 50)])
-  form = Form(Sheet(profile, 1, 80, 60), profile, 1.0)
+  form = Form(Sheet(profile, 1, 80, 60), 1.0)
   facet = Node { row: 0, line: 0 }
   corners = form.sheet.facet(facet).map(flat => form.pose(facet).place(flat))
   expected = [

@@ -6,7 +6,7 @@ import ./sheet { Sheet }
 // A scroll, whose long outer spans pass close to its short inner ones.
 fn scroll(is_standing: Bool) -> Model {
   profile = profile_of([(230, 10), (10, 10), (10, 90), (90, 90), (90, 30), (40, 30), (40, 60)])
-  Model(Form(Sheet(profile, 2, 120, 90), profile, 1.0), :rectangle, is_standing)
+  Model(Form(Sheet(profile, 2, 120, 90), 1.0), :rectangle, is_standing)
 }
 
 // Follows the line of sight through a spot, and says how near it meets the facet, if it does.

@@ -18,7 +18,7 @@ test "the model has just the paper that's inside the outline" (
   outline: Outline,
 ) {
   sheet = Sheet(sketch.profile(), pleats, depth, 150)
-  model = Model(Form(sheet, sketch.profile(), 1.0), outline, false)
+  model = Model(Form(sheet, 1.0), outline, false)
   area = model.strips.sum(strip => strip.sum(facet => area_of(facet)))
   expect area.is_near(polygon.area(outline.edge(sheet)), 1e-3)
 }
@@ -30,7 +30,7 @@ test "each facet has the sides and diagonals that it has on the sheet" (
   is_standing: Bool,
 ) {
   sheet = Sheet(sketch.profile(), 3, depth, 150)
-  model = Model(Form(sheet, sketch.profile(), F64(progress) / 255.0), :rectangle, is_standing)
+  model = Model(Form(sheet, F64(progress) / 255.0), :rectangle, is_standing)
   for line, strip in model.strips {
     for row, facet in strip {
       flats = sheet.facet(Node { row, line })
@@ -43,8 +43,7 @@ test "each facet has the sides and diagonals that it has on the sheet" (
 }
 
 test "the model rests on its floor, and just fits its ball" (sketch: Sketch, is_standing: Bool) {
-  model =
-    Model(Form(Sheet(sketch.profile(), 2, 80, 150), sketch.profile(), 1.0), :leaf, is_standing)
+  model = Model(Form(Sheet(sketch.profile(), 2, 80, 150), 1.0), :leaf, is_standing)
   corners = model.strips.flat_map(strip => strip.flat_map(facet => facet.corners))
   expect corners.map(corner => corner.y).min() == model.floor
   expect corners.map(corner => corner.length()).max() == model.radius

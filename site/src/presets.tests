@@ -7,7 +7,7 @@ test "every preset has room for its pleats" {
 
 test "the lampshade's two ends meet all the way up" {
   design = Preset.lampshade.design()
-  form = Form(design.sheet(), design.profile, 1.0)
+  form = Form(design.sheet(), 1.0)
   rows = form.sheet.spans.size
   for line in 0..form.sheet.strips() {
     (first, last) = (Node { row: 0, line }, Node { row: rows - 1, line })

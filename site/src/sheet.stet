@@ -23,11 +23,13 @@ pub data Node { row: Int, line: Int } where 0 <= row < max_points and 0 <= line 
 pub type Flat = Vec2<F64>
 
 pub type Sheet {
+  pub readonly profile: Profile,
   pub readonly spans: List<Span>,
   pub readonly depth: Depth,
   pub readonly pleats: PleatCount,
-  folded_width: Width,
+  pub readonly folded_width: Width,
 }
+  claim @spans == spans_of(@profile)
   claim every span in @spans { span.has_room(@depth) }
   claim 1 <= @spans.size < max_points
   claim @spans[0].start == 0 and @spans[@spans.size - 1].end == 0
@@ -35,12 +37,12 @@ pub type Sheet {
 
 pub fn Sheet.new(profile: Profile, pleats: PleatCount, wanted: Depth, width: Width) -> Sheet {
   // Only the depth gives way, and no more than it has to.
-  claim result.spans == spans_of(profile) and result.pleats == pleats
+  claim result.profile == profile and result.pleats == pleats and result.folded_width == width
   claim result.depth <= wanted
   claim result.depth == wanted or any span in result.spans { not span.has_room(result.depth + 1) }
 
   spans = spans_of(profile)
-  Sheet { depth: fit_depth(spans, wanted), spans, pleats, folded_width: width }
+  Sheet { profile, depth: fit_depth(spans, wanted), spans, pleats, folded_width: width }
 }
 
 pub fn Sheet.strips(self) -> Int { @pleats * 2 }

@@ -24,7 +24,7 @@ pub var selected: Int? = none
 
 pub live sheet = @current.sheet()
 pub live pattern = Pattern(@sheet, @current.outline)
-pub live finished_form = Form(@sheet, @current.profile, 1.0)
+pub live finished_form = Form(@sheet, 1.0)
 pub live clash = first_clash(@finished_form)
 pub live tightest_spans = @current.tightest_spans()
 
