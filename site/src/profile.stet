@@ -26,7 +26,7 @@ pub fn turn_at(before: Point, point: Point, after: Point) -> Turn {
 
 // A bend has to be about two degrees from going straight on, where its zigzag would be endless, and
 // as far from doubling back, where it would turn neither way.
-fn Turn.is_bend(self) -> Bool { @sine.abs() * 30 >= @cosine.abs() }
+pub fn Turn.is_bend(self) -> Bool { @sine != 0 and @sine.abs() * 30 >= @cosine.abs() }
 
 pub fn is_foldable(points: [Point]) -> Bool {
   if not (2 <= points.size <= max_points and points.all(point => point.is_on_board())) {
@@ -42,6 +42,13 @@ pub fn is_foldable(points: [Point]) -> Bool {
 }
 
 pub type Profile { pub readonly points: List<Point> } where is_foldable(points)
+  // The measures of a profile rely on these limits.
+  claim 2 <= @points.size <= 20
+  claim every point in @points { 0 <= point.x <= 240 and 0 <= point.y <= 180 }
+  claim every i in 1..@points.size { @points[i - 1].distance_squared(@points[i]) >= 100 }
+  claim every i in 2..@points.size {
+    turn_at(@points[i - 2], @points[i - 1], @points[i]).is_bend()
+  }
 
 pub fn Profile.through(take points: List<Point>) -> Profile? {
   claim (result is none) == not is_foldable(points)

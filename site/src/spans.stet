@@ -5,7 +5,7 @@
 // depth times the cotangent of half the turn. So the crease zigzags, and further at a gentler bend.
 //
 // Lengths on the sheet are whole nanometers, so that the rules about them are exact.
-import ./profile { Point, Profile, turn_at }
+import ./profile { Point, Profile, Turn, turn_at }
 
 pub const nm_per_mm = 1_000_000
 
@@ -30,33 +30,91 @@ pub data Span { length: SpanLength, start: Lean, end: Lean }
 pub fn Span.length_mm(self) -> F64 { F64(@length) / F64(nm_per_mm) }
 
 pub fn spans_of(profile: Profile) -> List<Span> {
+  claim never panics
   claim result.size == profile.points.size - 1
   claim result[0].start == 0 and result[result.size - 1].end == 0
   claim every i in 1..result.size { result[i].start == result[i - 1].end }
+  claim every i, span in result {
+    is_length_of(span.length, profile.points[i], profile.points[i + 1])
+  }
+
+  claim every i in 1..result.size {
+    is_lean_of(
+      result[i].start,
+      turn_at(profile.points[i - 1], profile.points[i], profile.points[i + 1]),
+    )
+  }
 
   points = profile.points
   List.filled_by(points.size - 1, i => Span {
-    length: whole(distance(points[i], points[i + 1]) * F64(nm_per_mm)),
+    length: length_of(points[i].distance_squared(points[i + 1])),
     start: lean_at(profile, i),
     end: lean_at(profile, i + 1),
   })
 }
 
+// It's the distance between the points, to within a nanometer.
+spec fn is_length_of(length: Int, from: Point, to: Point) -> Bool {
+  (F64(length) - F64(from.distance_squared(to)).sqrt() * 1e6).abs() <= 1.0
+}
+
+// A lean has its turn's sign, and is as large as the cotangent of half the turn makes it.
+spec fn is_lean_of(lean: Lean, turn: Turn) -> Bool {
+  lean != 0
+    and (lean > 0) == (turn.sine > 0)
+    and halves(lean.abs(), F64(turn.cosine) / F64(turn.sine.abs()))
+}
+
+// This is the formula for the cotangent of twice an angle, run on the one that a lean stands for.
+spec fn halves(lean: Int, cotangent: F64) -> Bool {
+  half = F64(lean) / 50_000.0
+  (half * half - 1.0 - 2.0 * half * cotangent).abs() <= 1e-3
+}
+
+fn length_of(squared: Int) -> SpanLength {
+  require 100 <= squared <= 90_000
+  claim never panics
+  claim (F64(result) - F64(squared).sqrt() * 1e6).abs() <= 1.0
+
+  whole(F64(squared).sqrt() * F64(nm_per_mm))
+}
+
 fn lean_at(profile: Profile, index: Int) -> Lean {
   if not profile.is_bend(index) { return 0 }
-  (before, point, after) =
-    (profile.points[index - 1], profile.points[index], profile.points[index + 1])
+  lean_of(turn_at(profile.points[index - 1], profile.points[index], profile.points[index + 1]))
+}
 
-  turn = turn_at(before, point, after)
-  lengths = distance(before, point) * distance(point, after)
-  cotangent_of_half = (lengths + F64(turn.cosine)) / F64(turn.sine)
-  whole(cotangent_of_half * right_angle_lean)
+fn lean_of(turn: Turn) -> Lean {
+  require 1 <= turn.sine.abs() <= 200_000,
+    turn.cosine.abs() <= 200_000,
+    turn.cosine.abs() <= 30 * turn.sine.abs()
+  claim never panics
+  claim is_lean_of(result, turn)
+
+  lean = left_lean(F64(turn.cosine) / F64(turn.sine.abs()))
+  if turn.sine > 0 { lean } else { -lean }
+}
+
+// The lean of a turn to the left that has this cotangent.
+fn left_lean(cotangent: F64) -> Lean {
+  require cotangent.abs() <= 30.001
+  claim never panics
+  claim result > 0 and halves(result, cotangent)
+
+  cosecant = (1.0 + cotangent * cotangent).sqrt()
+  prove cosecant <= 30.1
+  prove cosecant + cotangent >= 0.01
+  lean = whole((cosecant + cotangent) * right_angle_lean)
+  prove (F64(lean) / 50_000.0 - cosecant - cotangent).abs() <= 1.1e-5
+  prove (cosecant * cosecant - 1.0 - cotangent * cotangent).abs() <= 1e-10
+  spec off = F64(lean) / 50_000.0 - cotangent
+  prove (off - cosecant).abs() <= 1.2e-5
+  prove (off * off - cosecant * cosecant).abs() <= 8e-4
+  lean
 }
 
 // The cotangent of half the turn that has this lean.
 pub fn cotangent_of(lean: Lean) -> F64 { F64(lean) / right_angle_lean }
-
-fn distance(a: Point, b: Point) -> F64 { F64(a.distance_squared(b)).sqrt() }
 
 fn whole(x: F64) -> Int {
   x.round().to_int() else panic("a profile's measures are finite")

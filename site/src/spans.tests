@@ -37,3 +37,9 @@ test "each lean is the cotangent of half the turn" (sketch: Sketch) {
     expect F64(span.start).is_near(50_000.0 / half_turn.tan(), 0.51)
   }
 }
+
+test "the sharpest and the gentlest bends have the leans worked out by hand" {
+  // The cotangent of either turn is 30, and the square root of 901 is 30.016662.
+  expect spans_of(profile_of([(0, 0), (100, 0), (190, 3)]))[0].end == 3_000_833
+  expect spans_of(profile_of([(0, 3), (100, 3), (10, 0)]))[0].end == -833
+}
