@@ -3,7 +3,7 @@
 import ./display { Display }
 import ./outline { Outline }
 import ./profile { Profile }
-import ./sheet { PleatCount, Sheet, Width }
+import ./sheet { PleatCount, Sheet, Width, is_crowded }
 import ./spans { max_depth_tenths }
 
 pub const max_depth_mm = max_depth_tenths / 10
@@ -20,11 +20,36 @@ pub data Design {
   display: Display = Display {},
 }
 
-pub fn Design.sheet(self) -> Sheet { Sheet(@profile, @pleats, @depth_mm * 10, @width_mm) }
+pub fn Design.sheet(self) -> Sheet {
+  claim result.profile == @profile and result.pleats == @pleats and result.folded_width == @width_mm
+
+  // The pleats are as deep as she asked, unless a tenth of a millimeter more would crowd a zigzag.
+  claim result.depth <= @depth_mm * 10
+  claim result.depth == @depth_mm * 10
+    or any span in result.spans { is_crowded(span, result.depth + 1) }
+  claim never panics
+
+  Sheet(@profile, @pleats, @depth_mm * 10, @width_mm)
+}
 
 // The spans whose zigzags keep the pleats from being as deep as was asked.
 pub fn Design.tightest_spans(self) -> List<Int> {
+  spec shown = @sheet()
+  claim result.is_empty() == (shown.depth == @depth_mm * 10)
+  claim every i in result {
+    0 <= i < shown.spans.size and is_crowded(shown.spans[i], shown.depth + 1)
+  }
+
   sheet = @sheet()
   if sheet.depth == @depth_mm * 10 { return [] }
-  List.filled_by(sheet.spans.size, i => i).filter(i => sheet.spans[i].deepest() == sheet.depth)
+
+  var tightest = List<Int>()
+  for i, span in sheet.spans {
+    invariant every j in tightest { 0 <= j < i and not sheet.spans[j].has_room(sheet.depth + 1) }
+    invariant every j in 0..i { sheet.spans[j].has_room(sheet.depth + 1) or tightest.has(j) }
+
+    if not span.has_room(sheet.depth + 1) { tightest.push(i) }
+  }
+
+  tightest
 }

@@ -122,3 +122,13 @@ test "the band behind the line shows the pleats at their depth" {
     [(6.0, 46.0), (14.0, 54.0), (40.0, 46.0), (40.0, 54.0)],
   ]
 }
+
+test "the deepest pleats are drawn in full when the profile has room for them" {
+  tab = open_tab("/?design=1_39_60_rectangle_gold_lying_unlit_0-0_0-50_30-50")
+  tab.type("Depth", "40")
+  expect tab.texts(css("#depth-note"))
+    == ["The zigzags stay clear. This profile has room for pleats 40.0 mm deep."]
+
+  // Each strip is 40 mm deep and 30 across, and the right angle's zigzag reaches 20 mm each way.
+  expect tab.attribute(css("#pattern .ridge"), "d") == "M50,0 50,30M0,70 50,30M50,30 100,70"
+}

@@ -40,6 +40,7 @@ pub fn Sheet.new(profile: Profile, pleats: PleatCount, wanted: Depth, width: Wid
   claim result.profile == profile and result.pleats == pleats and result.folded_width == width
   claim result.depth <= wanted
   claim result.depth == wanted or any span in result.spans { not span.has_room(result.depth + 1) }
+  claim result.depth == wanted or any span in result.spans { is_crowded(span, result.depth + 1) }
 
   spans = spans_of(profile)
   Sheet { profile, depth: fit_depth(spans, wanted), spans, pleats, folded_width: width }
@@ -93,6 +94,24 @@ fn Sheet.along(self, node: Node) -> Int {
 
 fn to_mm(nm: Int) -> F64 { F64(nm) / F64(nm_per_mm) }
 
+// Whether pleats of this depth would bring a span's two rows within 2 mm of each other. It goes by
+// the layout and not by `has_room`, so that a slip there can't flatten the pleats for nothing.
+pub spec fn is_crowded(span: Span, depth: Int) -> Bool {
+  gap(span, depth, true) < 2_000_000 or gap(span, depth, false) < 2_000_000
+}
+
+// How much of a line lies between a span's two rows.
+spec fn gap(span: Span, depth: Int, is_line_raised: Bool) -> Int {
+  reach = depth * span.start + depth * span.end
+  if is_line_raised { span.length + reach } else { span.length - reach }
+}
+
+pub proof fn gap_is_as_laid_out(sheet: Sheet, node: Node) {
+  require node.row < sheet.spans.size
+  claim sheet.along(Node { ..node, row: node.row + 1 }) - sheet.along(node)
+    == gap(sheet.spans[node.row], sheet.depth, is_raised(node))
+}
+
 // On every line, every row comes at least 2 mm after each earlier one. A row runs straight from one
 // line to the next, so no zigzag touches another, or either end of the sheet.
 pub proof fn rows_never_cross(sheet: Sheet, earlier: Int, later: Int, line: Int) {
@@ -100,5 +119,6 @@ pub proof fn rows_never_cross(sheet: Sheet, earlier: Int, later: Int, line: Int)
   claim sheet.along(Node { row: earlier, line }) + 2_000_000
     <= sheet.along(Node { row: later, line })
 
+  gap_is_as_laid_out(sheet, Node { row: later - 1, line })
   if earlier < later - 1 { rows_never_cross(sheet, earlier, later - 1, line) }
 }
