@@ -14,12 +14,20 @@ pub fn creases_of(sheet: Sheet) -> List<Crease> {
     }
   }
 
+  // There's one crease wherever two facets share a side, and none anywhere else.
+  claim every from: Node {
+    every to: Node {
+      joining(result, from, to) == one_if(is_shared_side(sheet, from, to))
+    }
+  }
+
   var creases = List<Crease>()
   for row in 0..sheet.spans.size {
-    invariant is_listed_up_to(creases, sheet, row, 0)
+    invariant is_listed_up_to(creases, sheet, row, 0) and is_joined_up_to(creases, sheet, row, 0)
 
     for line in 0..sheet.strips() {
       invariant is_listed_up_to(creases, sheet, row, line)
+      invariant is_joined_up_to(creases, sheet, row, line)
 
       from = Node { row, line }
       if line > 0 {
@@ -45,11 +53,30 @@ pub fn zigzag_fold(sheet: Sheet, row: Int) -> Fold {
   if sheet.spans[row].start > 0 { :valley } else { :ridge }
 }
 
-spec fn is_interior(sheet: Sheet, node: Node) -> Bool {
+spec fn is_shared_side(sheet: Sheet, from: Node, to: Node) -> Bool {
+  is_along = to.line == from.line and to.row == from.row + 1 and 0 < from.line < sheet.strips()
+  is_across = to.row == from.row and to.line == from.line + 1 and 0 < from.row < sheet.spans.size
+  to.row <= sheet.spans.size and to.line <= sheet.strips() and (is_along or is_across)
+}
+
+spec fn joining(creases: [Crease], from: Node, to: Node) -> Int {
+  creases.count(crease => crease.from == from and crease.to == to)
+}
+
+spec fn is_joined_up_to(creases: [Crease], sheet: Sheet, row: Int, line: Int) -> Bool {
+  every from: Node {
+    every to: Node {
+      joining(creases, from, to)
+        == one_if(is_shared_side(sheet, from, to) and (from.row, from.line) < (row, line))
+    }
+  }
+}
+
+pub spec fn is_interior(sheet: Sheet, node: Node) -> Bool {
   0 < node.row < sheet.spans.size and 0 < node.line < sheet.strips()
 }
 
-spec fn meeting(creases: [Crease], node: Node, fold: Fold) -> Int {
+pub spec fn meeting(creases: [Crease], node: Node, fold: Fold) -> Int {
   creases.count(crease => crease.fold == fold and (crease.from == node or crease.to == node))
 }
 

@@ -1,28 +1,83 @@
 // The crease pattern as it's drawn, in millimeters. The screen and the printer both show this.
-import ./creases { Fold, creases_of }
+import ./creases { Crease, Fold, creases_of, is_interior, meeting }
 import ./outline { Outline }
 import ./paths
 import ./polygon
-import ./sheet { Flat, Sheet }
+import ./sheet { Flat, Node, Sheet }
 
-pub data Mark { from: Flat, to: Flat, fold: Fold }
+// What's left of a crease once the sheet is cut.
+pub data Mark { crease: Crease, from: Flat, to: Flat }
 
-pub data Pattern { width: F64, length: F64, edge: List<Flat>, marks: List<Mark> }
+pub type Pattern {
+  pub readonly width: F64,
+  pub readonly length: F64,
+  pub readonly edge: List<Flat>,
+  pub readonly marks: List<Mark>,
+}
 
 pub fn Pattern.new(sheet: Sheet, outline: Outline) -> Pattern {
+  // Cutting leaves Maekawa's rule true at every node that's still inside the paper.
+  claim every node: Node {
+    if is_interior(sheet, node) and polygon.is_inside(sheet.flat(node), result.edge) {
+      ridges = reaching(result.marks, node, sheet.flat(node), :ridge)
+      valleys = reaching(result.marks, node, sheet.flat(node), :valley)
+      (ridges - valleys).abs() == 2 and ridges + valleys == 4
+    }
+  }
+
+  // An uncut sheet shows every crease, from end to end.
+  claim if outline == :rectangle { are_whole(result.marks, creases_of(sheet), sheet) }
+  claim identical(result.edge, polygon.wound(outline.edge(sheet)))
+
   edge = polygon.wound(outline.edge(sheet))
-  marks = creases_of(sheet).filter_map(crease => {
-    (from, to) = try polygon.segment_within(sheet.flat(crease.from), sheet.flat(crease.to), edge)
-    some(Mark { from, to, fold: crease.fold })
-  })
+  creases = creases_of(sheet)
+  var marks = List<Mark>()
+  for i, crease in creases {
+    invariant every node: Node {
+      every fold: Fold {
+        if is_interior(sheet, node) and polygon.is_inside(sheet.flat(node), edge) {
+          reaching(marks, node, sheet.flat(node), fold) == meeting(creases[..i], node, fold)
+        }
+      }
+    }
+
+    invariant if outline == :rectangle { are_whole(marks, creases[..i], sheet) }
+
+    ends = (sheet.flat(crease.from), sheet.flat(crease.to))
+    kept = if outline == :rectangle {
+      some(ends)
+    } else {
+      polygon.segment_within(ends.0, ends.1, edge)
+    }
+
+    if kept is some((from, to)) { marks.push(Mark { crease, from, to }) }
+  }
 
   Pattern { width: sheet.width_mm(), length: sheet.length_mm(), edge, marks }
 }
 
-pub fn Pattern.count(self, fold: Fold) -> Int { @marks.count(mark => mark.fold == fold) }
+spec fn are_whole(marks: [Mark], creases: [Crease], sheet: Sheet) -> Bool {
+  marks.size == creases.size and every i, crease in creases {
+    identical(marks[i], Mark { crease, from: sheet.flat(crease.from), to: sheet.flat(crease.to) })
+  }
+}
+
+// How many of a node's creases are marked as this fold, all the way to this place.
+spec fn reaching(marks: [Mark], node: Node, place: Flat, fold: Fold) -> Int {
+  marks.count(
+    mark => mark.crease.fold == fold
+      and ((mark.crease.from == node and identical(mark.from, place))
+        or (mark.crease.to == node and identical(mark.to, place)))
+  )
+}
+
+pub fn Pattern.count(self, fold: Fold) -> Int { @marks.count(mark => mark.crease.fold == fold) }
 
 pub fn Pattern.path(self, fold: Fold) -> Text {
-  @marks.filter(mark => mark.fold == fold).map(mark => paths.open([mark.from, mark.to])).join("")
+  @marks
+    .filter(mark => mark.crease.fold == fold)
+    .map(mark => paths.open([mark.from, mark.to]))
+    .join("")
 }
 
 // Rounded up, so that paper of this size is large enough.

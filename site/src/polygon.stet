@@ -44,8 +44,15 @@ fn left_of(corners: [Corner], from: Corner, to: Corner) -> List<Corner> {
 
 // The part of a segment that's inside a polygon, which has to be `wound`.
 pub fn segment_within(from: Corner, to: Corner, edge: [Corner]) -> (Corner, Corner)? {
+  // An end that's inside is kept just where it is.
+  claim if is_inside(from, edge) { result is some((start, _)) and identical(start, from) }
+  claim if is_inside(to, edge) { result is some((_, end)) and identical(end, to) }
+
   var start = from, end = to
   for i, corner in edge {
+    invariant if is_inside(from, edge) { identical(start, from) }
+    invariant if is_inside(to, edge) { identical(end, to) }
+
     side = edge[(i + 1) % edge.size] - corner
     (here, there) = (side.cross(start - corner), side.cross(end - corner))
     if here <= 0.0 and there <= 0.0 { return none }
@@ -54,4 +61,11 @@ pub fn segment_within(from: Corner, to: Corner, edge: [Corner]) -> (Corner, Corn
   }
 
   (start, end)
+}
+
+// Whether a point is inside a polygon that's `wound`, and not on its edge.
+pub spec fn is_inside(point: Corner, edge: [Corner]) -> Bool {
+  every i, corner in edge {
+    (edge[(i + 1) % edge.size] - corner).cross(point - corner) > 0.0
+  }
 }
