@@ -3,9 +3,11 @@
 // The sheet moves as one linkage. When its pleats have some fraction of their depth, the tangent of
 // half of each turn has that same fraction of its value, and no facet has to bend or stretch.
 import vectors { Vec2, vec2, vec3 }
-import ./pose { Direction, Place, Pose }
-import ./sheet { Node, Sheet, is_raised }
-import ./spans
+import ./pose { Direction, Place, Pose, are_within, mirrors }
+import ./sheet { Flat, Node, Sheet, is_in_reach, is_raised, max_pleats, reaches }
+import ./spans { Span, cotangent_of }
+
+part proofs/form
 
 const half_turn = 180.0.to_radians()
 
@@ -14,42 +16,89 @@ pub type Progress = F64 where 0.0 <= it <= 1.0
 
 // Where a span of the side view begins, and which way it runs.
 data Leg { start: Vec2<F64>, heading: Direction }
+  where start.x.abs() <= 7000.0 and start.y.abs() <= 7000.0
 
-pub type Form { pub readonly sheet: Sheet, legs: List<Leg>, depth_mm: F64 }
+// The place that's this far along the leg, and this far to its left.
+fn Leg.place(self, along: F64, height: F64) -> Vec2<F64> {
+  claim if along == 0.0 and height.abs() <= 21.0 {
+    result.x.abs() <= 7100.0 and result.y.abs() <= 7100.0
+  }
+
+  vec2(
+    @start.x + @heading.x * along - @heading.y * height,
+    @start.y + @heading.y * along + @heading.x * height,
+  )
+}
+
+// `rising` is the slope of a strip that goes from a valley up to a ridge.
+pub type Form { pub readonly sheet: Sheet, progress: Progress, legs: List<Leg>, rising: Direction }
+  claim @legs.size == @sheet.spans.size
+  claim every i in 1..@legs.size {
+    follows(@legs[i - 1], @legs[i], @sheet.spans[i - 1], @progress)
+  }
+  claim (@rising.y * @sheet.strip_mm() - @sheet.depth_mm() * @progress).abs() <= 1e-9
+
+// A leg begins where the last one ends, and is its reflection in the plane of their zigzag.
+spec fn follows(leg: Leg, next: Leg, span: Span, progress: Progress) -> Bool {
+  opaque
+
+  identical(next.start, leg.place(span.length_mm(), 0.0))
+    and mirrors(leg.heading, next.heading, cotangent_of(span.end), progress)
+}
 
 pub fn Form.new(take sheet: Sheet, progress: Progress) -> Form {
   claim result.sheet == sheet
 
-  (first, second) = (sheet.profile.points[0], sheet.profile.points[1])
-  first_heading = F64(second.y - first.y).atan2(F64(second.x - first.x))
+  first = sheet.profile.points[0]
+  start = vec2(F64(first.x), F64(first.y))
+  var legs: List<Leg> = [Leg { start, heading: Direction.at(first_heading(sheet, progress)) }]
+  for row in 1..sheet.spans.size {
+    invariant legs.size == row
+    invariant every i in 1..row { follows(legs[i - 1], legs[i], sheet.spans[i - 1], progress) }
 
-  var legs = List<Leg>(), start = vec2(F64(first.x), F64(first.y))
-  for row, angle in headings(sheet, first_heading, progress) {
-    heading = Direction.at(angle)
-    legs.push(Leg { start, heading })
-    start += vec2(heading.x, heading.y) * sheet.spans[row].length_mm()
+    (leg, span) = (legs[row - 1], sheet.spans[row - 1])
+    heading = leg.heading.bent(cotangent_of(span.end), progress)
+    legs.push(Leg { start: leg.place(span.length_mm(), 0.0), heading })
   }
 
-  Form { depth_mm: sheet.depth_mm() * progress, sheet, legs }
+  Form {
+    rising: Direction.climbing(sheet.depth_mm() * progress, sheet.strip_mm()),
+    sheet,
+    progress,
+    legs,
+  }
 }
 
 // The pose of the facet that begins at this node.
 pub fn Form.pose(self, node: Node) -> Pose {
-  Leg { start, heading } = @legs[node.row]
-  strip = @sheet.strip_mm()
-  height = if is_raised(node) { @depth_mm / 2.0 } else { -@depth_mm / 2.0 }
-  slope = Direction.at((-2.0 * height / strip).asin())
+  require node.row < @sheet.spans.size
+  claim never panics
+
+  proof is_in_reach(@sheet, node)
+  leg = @legs[node.row]
+  slope = if is_raised(node) { @rising.flipped() } else { @rising }
 
   // The facet's first line passes this place, level with the middle of the row.
-  anchor = vec3(
-    start.x - heading.y * height,
-    start.y + heading.x * height,
-    (F64(node.line) - F64(@sheet.pleats)) * strip * slope.x,
-  )
+  side = leg.place(0.0, @height(node))
+  anchor = vec3(side.x, side.y, @across(node.line))
+  flat_anchor = vec2(F64(node.line) * @sheet.strip_mm(), @sheet.row_mm(node.row))
+  Pose.pinning(flat_anchor, anchor, leg.heading, slope)
+}
 
-  unshifted = Pose { origin: Place.zero(), heading, slope }
-  flat_anchor = vec2(F64(node.line) * strip, @sheet.row_mm(node.row))
-  Pose { origin: anchor - unshifted.place(flat_anchor), heading, slope }
+// How far a line stands off the profile, from this node to the next row.
+fn Form.height(self, node: Node) -> F64 {
+  claim result.abs() <= 21.0
+
+  half = @sheet.depth_mm() * @progress / 2.0
+  if is_raised(node) { half } else { -half }
+}
+
+// How far a line is from the middle one.
+fn Form.across(self, line: Int) -> F64 {
+  require 0 <= line <= 2 * max_pleats
+  claim result.abs() <= 7000.0
+
+  (F64(line) - F64(@sheet.pleats)) * @sheet.strip_mm() * @rising.x
 }
 
 // Where a line meets each row, as seen from the side.
@@ -60,19 +109,19 @@ pub fn Form.side_view(self, line: Int) -> List<Vec2<F64>> {
   })
 }
 
-// Each span's angle. As the form opens it also settles, so that the flat sheet lies level.
-fn headings(sheet: Sheet, first_heading: F64, progress: Progress) -> List<F64> {
-  finished = first_heading + mean(sheet, turns_so_far(sheet, 1.0))
+// The first span's angle. As the form opens it also settles, so that the flat sheet lies level.
+fn first_heading(sheet: Sheet, progress: Progress) -> F64 {
+  (first, second) = (sheet.profile.points[0], sheet.profile.points[1])
+  drawn = F64(second.y - first.y).atan2(F64(second.x - first.x))
+  finished = drawn + mean(sheet, turns_so_far(sheet, 1.0))
   level = (finished / half_turn).round() * half_turn
-  turns = turns_so_far(sheet, progress)
-  offset = level + (finished - level) * progress - mean(sheet, turns)
-  turns.map(turn => turn + offset)
+  level + (finished - level) * progress - mean(sheet, turns_so_far(sheet, progress))
 }
 
 fn turns_so_far(sheet: Sheet, progress: Progress) -> List<F64> {
   var turns: List<F64> = [0.0]
   for i, span in sheet.spans[1..] {
-    turns.push(turns[i] + 2.0 * (progress / spans.cotangent_of(span.start)).atan())
+    turns.push(turns[i] + 2.0 * (progress / cotangent_of(span.start)).atan())
   }
 
   turns
@@ -82,4 +131,25 @@ fn mean(sheet: Sheet, angles: [F64]) -> F64 {
   var total = 0.0
   for i, span in sheet.spans { total += angles[i] * span.length_mm() }
   total / sheet.length_mm()
+}
+
+// The paper never tears. All the facets that meet at a node put it in the same place, to within a
+// thousandth of a millimeter each way, however far the sheet is folded.
+pub proof fn stays_joined(form: Form, node: Node, one: Node, other: Node) {
+  require form.sheet.is_corner(node, one), form.sheet.is_corner(node, other)
+  claim are_within(
+    form.pose(one).place(form.sheet.flat(node)),
+    form.pose(other).place(form.sheet.flat(node)),
+    1e-3,
+  )
+
+  lands(form, one, node)
+  lands(form, other, node)
+  if one.row != other.row { meets(form, node) }
+  chains(
+    form.pose(one).place(form.sheet.flat(node)),
+    node_place(form, one.row, node),
+    node_place(form, other.row, node),
+    form.pose(other).place(form.sheet.flat(node)),
+  )
 }

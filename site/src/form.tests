@@ -1,5 +1,6 @@
 import ./creases { creases_of }
-import ./samples { Sketch, profile_of }
+import ./profile { Profile }
+import ./samples { Sketch, extreme_profiles, profile_of }
 import ./sheet { PleatCount, Width }
 import ./spans { Depth }
 
@@ -36,8 +37,7 @@ test "a right angle is folded as worked out by hand" {
   for i, corner in corners { expect (corner - expected[i]).length() < 1e-9 }
 }
 
-test "the paper never tears, however far it's folded" (trial: Trial, percent: Percent) {
-  form = trial.form(percent)
+fn expect_joined(form: Form) {
   for crease in creases_of(form.sheet) {
     (one, other) = beside(crease.from, crease.to)
     for node in [crease.from, crease.to] {
@@ -46,9 +46,11 @@ test "the paper never tears, however far it's folded" (trial: Trial, percent: Pe
   }
 }
 
-test "each crease folds the way that it's marked" (trial: Trial, percent: Percent) {
-  if percent == 0 { return }
-  form = trial.form(percent)
+test "the paper never tears, however far it's folded" (trial: Trial, percent: Percent) {
+  expect_joined(trial.form(percent))
+}
+
+fn expect_folded_as_marked(form: Form) {
   for crease in creases_of(form.sheet) {
     (one, other) = beside(crease.from, crease.to)
     corners = form.sheet.facet(other)
@@ -60,14 +62,35 @@ test "each crease folds the way that it's marked" (trial: Trial, percent: Percen
   }
 }
 
-test "the finished form passes through the profile, at any depth" (trial: Trial) {
-  form = trial.form(100)
+test "each crease folds the way that it's marked" (trial: Trial, percent: Percent) {
+  if percent == 0 { return }
+  expect_folded_as_marked(trial.form(percent))
+}
+
+fn expect_through(form: Form, profile: Profile) {
   last_row = form.sheet.spans.size - 1
-  for row, point in trial.sketch.profile().points {
+  for row, point in profile.points {
     facet = Node { row: min(row, last_row), line: 0 }
     ends = [0, 1].map(line => place_by(form, facet, Node { row, line }))
     middle = (ends[0] + ends[1]).xy() / 2.0
     expect (middle - vec2(F64(point.x), F64(point.y))).length() < 0.1
+  }
+}
+
+test "the finished form passes through the profile, at any depth" (trial: Trial) {
+  expect_through(trial.form(100), trial.sketch.profile())
+}
+
+test "profiles at the limits fold as they should, with pleats at theirs" {
+  for profile in extreme_profiles() {
+    for (pleats, depth, width) in [(1, 1, 300), (1, 400, 300), (20, 1, 40), (20, 400, 40)] {
+      sheet = Sheet(profile, pleats, depth, width)
+      expect_through(Form(sheet, 1.0), profile)
+      for progress in [0.0, 0.001, 0.5, 1.0] {
+        expect_joined(Form(sheet, progress))
+        if progress > 0.0 { expect_folded_as_marked(Form(sheet, progress)) }
+      }
+    }
   }
 }
 

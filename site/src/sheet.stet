@@ -5,7 +5,9 @@
 // each end. A *facet* is the part of one strip between two rows.
 import vectors { Vec2, vec2 }
 import ./profile { Profile, max_points }
-import ./spans { Depth, Span, fit_depth, nm_per_mm, spans_of }
+import ./spans { Depth, Lean, Span, cotangent_of, fit_depth, nm_per_mm, spans_of }
+
+part proofs/sheet
 
 pub const max_pleats = 20
 pub const min_width_mm = 40
@@ -48,10 +50,19 @@ pub fn Sheet.new(profile: Profile, pleats: PleatCount, wanted: Depth, width: Wid
 
 pub fn Sheet.strips(self) -> Int { @pleats * 2 }
 
-pub fn Sheet.depth_mm(self) -> F64 { F64(@depth) / 10.0 }
+pub fn Sheet.depth_mm(self) -> F64 {
+  claim 0.0 < result <= 40.01
+
+  F64(@depth) / 10.0
+}
 
 // Each strip slopes from a ridge down to a valley, so it's wider than its share of the form.
-pub fn Sheet.strip_mm(self) -> F64 { @depth_mm().hypot(F64(@folded_width) / F64(@strips())) }
+pub fn Sheet.strip_mm(self) -> F64 {
+  claim 0.9 <= result <= 160.0
+
+  share = F64(@folded_width) / F64(@strips())
+  (@depth_mm() * @depth_mm() + share * share).sqrt()
+}
 
 pub fn Sheet.width_mm(self) -> F64 { @strip_mm() * F64(@strips()) }
 
@@ -78,11 +89,25 @@ pub fn Sheet.facet(self, node: Node) -> List<Flat> {
   }))
 }
 
+// Whether a node is a corner of a facet that's on this sheet.
+pub spec fn Sheet.is_corner(self, node: Node, facet: Node) -> Bool {
+  facet.row < @spans.size
+    and facet.line < @strips()
+    and 0 <= node.row - facet.row <= 1
+    and 0 <= node.line - facet.line <= 1
+}
+
 // Whether a line stands toward the printed face, from this node to the next row. Lines take turns,
 // and each bend reverses them all.
 pub fn is_raised(node: Node) -> Bool { (node.row + node.line) % 2 == 1 }
 
-fn Sheet.row_middle(self, row: Int) -> Int { @spans[..row].sum(span => span.length) }
+fn Sheet.row_middle(self, row: Int) -> Int {
+  require 0 <= row <= @spans.size
+  claim never panics
+  claim 0 <= result <= row * 300_000_000
+
+  @spans[..row].sum(span => span.length)
+}
 
 fn Sheet.along(self, node: Node) -> Int {
   require node.row <= @spans.size
