@@ -3,7 +3,7 @@
 // The sheet moves as one linkage. When its pleats have some fraction of their depth, the tangent of
 // half of each turn has that same fraction of its value, and no facet has to bend or stretch.
 import vectors { Vec2, vec2, vec3 }
-import ./pose { Direction, Place, Pose, are_within, mirrors }
+import ./pose { Direction, Place, Pose, are_within, is_in_room, mirrors }
 import ./sheet { Flat, Node, Sheet, is_in_reach, is_raised, max_pleats, reaches }
 import ./spans { Span, cotangent_of }
 
@@ -134,13 +134,13 @@ fn mean(sheet: Sheet, angles: [F64]) -> F64 {
 }
 
 // The paper never tears. All the facets that meet at a node put it in the same place, to within a
-// thousandth of a millimeter each way, however far the sheet is folded.
+// ten-thousandth of a millimeter each way, however far the sheet is folded.
 pub proof fn stays_joined(form: Form, node: Node, one: Node, other: Node) {
   require form.sheet.is_corner(node, one), form.sheet.is_corner(node, other)
   claim are_within(
     form.pose(one).place(form.sheet.flat(node)),
     form.pose(other).place(form.sheet.flat(node)),
-    1e-3,
+    1e-4,
   )
 
   lands(form, one, node)

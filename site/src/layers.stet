@@ -13,7 +13,7 @@ pub fn back_to_front(model: Model, lens: Lens) -> List<Facet> {
   var strips =
     List.filled_by(model.strips.size, line => orders[line % 2].map(row => model.strips[line][row]))
 
-  if lens.near.dot(model.across) < 0.0 { strips.reverse() }
+  if lens.near.dot(model.across()) < 0.0 { strips.reverse() }
   strips.flat_map(strip => strip.filter(facet => facet.corners.size >= 3))
 }
 

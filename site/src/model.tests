@@ -1,5 +1,5 @@
 import ./samples { Sketch }
-import ./sheet { PleatCount, Sheet }
+import ./sheet { PleatCount }
 import ./spans { Depth }
 
 fn area_of(facet: Facet) -> F64 {

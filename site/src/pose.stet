@@ -8,7 +8,7 @@ part proofs/pose
 pub type Place = Vec3<F64>
 
 // This is far more than the longest sheet, and only serves to bound the rounding.
-const reach_mm = 20_000.0
+pub const reach_mm = 20_000.0
 
 pub type Direction { pub readonly x: F64, pub readonly y: F64 }
   claim @x.abs() <= 1.01 and @y.abs() <= 1.01 and (@x * @x + @y * @y - 1.0).abs() <= 1e-14
@@ -111,12 +111,23 @@ pub fn Pose.normal(self) -> Place {
 }
 
 // Any two points of a facet are as far apart in the model as on the sheet. The squares of the two
-// distances differ by no more than a thousandth of a square millimeter.
+// distances differ by no more than half a thousandth of a square millimeter.
 pub proof fn keeps_distances(pose: Pose, a: Flat, b: Flat) {
   require a.x.abs() <= reach_mm, a.y.abs() <= reach_mm, b.x.abs() <= reach_mm, b.y.abs() <= reach_mm
-  claim ((pose.place(a) - pose.place(b)).length_squared() - (a - b).length_squared()).abs() <= 1e-3
+  claim ((pose.place(a) - pose.place(b)).length_squared() - (a - b).length_squared()).abs() <= 5e-4
+  claim is_in_room(pose.place(a)) and is_in_room(pose.place(b))
 }
 
 pub spec fn are_within(a: Place, b: Place, mm: F64) -> Bool {
   (a.x - b.x).abs() <= mm and (a.y - b.y).abs() <= mm and (a.z - b.z).abs() <= mm
+}
+
+// The squares of the two distances differ by no more than a thousandth of a square millimeter.
+pub spec fn are_as_far_apart(a: Place, b: Place, flat_a: Flat, flat_b: Flat) -> Bool {
+  ((a - b).length_squared() - (flat_a - flat_b).length_squared()).abs() <= 1e-3
+}
+
+// Rounding can only be bounded for numbers that are.
+pub spec fn is_in_room(place: Place) -> Bool {
+  place.x.abs() <= 7e4 and place.y.abs() <= 7e4 and place.z.abs() <= 7e4
 }

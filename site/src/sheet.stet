@@ -82,6 +82,13 @@ pub fn Sheet.row(self, row: Int) -> List<Flat> {
 
 // The corners of the facet that begins at this node.
 pub fn Sheet.facet(self, node: Node) -> List<Flat> {
+  claim result.size == 4
+  claim every corner: Node {
+    if @is_corner(corner, node) {
+      any flat in result { identical(flat, @flat(corner)) }
+    }
+  }
+
   Node { row, line } = node
   [(row, line), (row, line + 1), (row + 1, line + 1), (row + 1, line)].map(((r, l)) => @flat(Node {
     row: r,

@@ -10,10 +10,6 @@ spec fn node_place(form: Form, row: Int, node: Node) -> Place {
   vec3(side.x, side.y, form.across(node.line))
 }
 
-spec fn is_in_room(place: Place) -> Bool {
-  place.x.abs() <= 1e5 and place.y.abs() <= 1e5 and place.z.abs() <= 1e5
-}
-
 // A facet's corners land where its leg has them, so the facets of one span agree.
 proof fn lands(form: Form, facet: Node, node: Node) {
   require form.sheet.is_corner(node, facet)
@@ -240,5 +236,5 @@ proof fn stays_small(error: F64, heading: Direction) {
 proof fn chains(a: Place, b: Place, c: Place, d: Place) {
   require is_in_room(b), is_in_room(c), are_within(a, b, 1e-5), are_within(d, c, 1e-5)
   require identical(b, c) or are_within(b, c, 1e-5) or are_within(c, b, 1e-5)
-  claim are_within(a, d, 1e-3)
+  claim are_within(a, d, 1e-4)
 }
