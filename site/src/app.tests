@@ -1,5 +1,12 @@
-import test_tabs { css, open_tab }
-import ./reading { profile_on }
+import test_tabs { BrowserTab, css, open_tab }
+import vectors { vec2 }
+import ./design { DepthMm }
+import ./plain { Plain }
+import ./polygon { Corner }
+import ./profile { Profile }
+import ./reading { extent, facets_on, path_at, profile_on }
+import ./samples { Sketch, extreme_profiles }
+import ./sheet { Width }
 
 with test_tabs
 
@@ -51,4 +58,80 @@ test "no run of random steps breaks the page" {
   tab = open_tab("/")
   tab.set_frame_rate(2)
   tab.run_random_steps(80)
+}
+
+// The depth that the page says its pleats have.
+fn depth_on(tab: BrowserTab, asked: DepthMm) -> F64 {
+  (_, held) = tab.texts(css("#depth-note"))[0].cut_text("held to ")
+  rest = held else return F64(asked)
+  rest.cut(' ').0.to_float() else panic("the note has no depth")
+}
+
+// Pairs each expected shape with a drawn one of its own, in any order.
+fn expect_drawn(take drawn: List<List<Corner>>, expected: [List<Corner>], mm: F64) {
+  expect drawn.size == expected.size
+  for shape in expected {
+    found = drawn.find_where(other => {
+      other.size == shape.size
+        and List.filled_by(shape.size, i => other[i] - shape[i]).all(off => off.length() < mm)
+    })
+
+    _ = drawn.swap_remove(found else panic("nothing is drawn at {shape[0].x}, {shape[0].y}"))
+  }
+}
+
+// Moves and scales a picture, so that the box around it starts at 0 and has this diagonal.
+fn fitted(shapes: [List<Corner>], diagonal: F64) -> List<List<Corner>> {
+  var low = shapes[0][0]
+  for corner in shapes.flat_map(shape => shape) { low = low.min(corner) }
+  scale = diagonal / extent(shapes).length()
+  shapes.map(shape => shape.map(corner => (corner - low) * scale))
+}
+
+fn expect_like_plain(profile: Profile, pleats: Int, asked: DepthMm, spread: Width) {
+  pairs = profile.points.map(point => (point.x, point.y))
+  points = pairs.map(((x, y)) => "{x}-{y}").join("_")
+  tab = open_tab("/?design={pleats}_1_{spread}_rectangle_gold_lying_unlit_{points}")
+  tab.type("Depth", "{asked}")
+  expect profile_on(tab) == pairs
+
+  // The page rounds a zigzag's reach, which moves its tips by less than a thousandth of a
+  // millimeter.
+  depth = depth_on(tab, asked)
+  plain = Plain {
+    points: pairs.map(((x, y)) => vec2(F64(x), F64(y))),
+    pleats,
+    depth,
+    spread: F64(spread),
+  }
+
+  expect depth <= F64(asked) and plain.narrowest_gap() > 1.999
+  expect depth == F64(asked) or Plain { ..plain, depth: depth + 0.1 }.narrowest_gap() < 2.001
+
+  // Paths are written to a hundredth of a millimeter.
+  (ridges, valleys) = plain.creases()
+  expect_drawn(path_at(tab, "#pattern .paper"), [plain.edge()], 0.01)
+  expect_drawn(path_at(tab, "#pattern .ridge"), ridges, 0.01)
+  expect_drawn(path_at(tab, "#pattern .valley"), valleys, 0.01)
+
+  size = extent(plain.picture()).length()
+  expect_drawn(fitted(facets_on(tab), size), fitted(plain.picture(), size), 0.1)
+  tab.close()
+}
+
+type FewPleats = Int where 1 <= it <= 3
+
+test "the depth, the sheet and the form on the page are those of a plain model" (
+  sketch: Sketch,
+  pleats: FewPleats,
+  asked: DepthMm,
+  spread: Width,
+) {
+  set_time_limit(120s)
+  expect_like_plain(sketch.profile(), pleats, asked, spread)
+}
+
+test "the page agrees with the plain model on profiles at the limits" {
+  set_time_limit(120s)
+  for profile in extreme_profiles() { expect_like_plain(profile, 2, 40, 40) }
 }

@@ -1,0 +1,92 @@
+// A plain model of the folded paper, to check the page against. It shares no code with the page, and
+// works the other way round: it builds the form from the profile, and measures that to get the sheet.
+import vectors { Vec2, Vec3, vec2, vec3 }
+
+pub data Plain { points: List<Vec2<F64>>, pleats: Int, depth: F64, spread: F64 }
+
+// Its two ends.
+type Segment = List<Vec2<F64>>
+
+fn Plain.spans(self) -> Int { @points.size - 1 }
+
+fn Plain.forward(self, span: Int) -> Vec2<F64> { (@points[span + 1] - @points[span]).normalize_or_zero() }
+
+// Lines take turns to stand on the profile's left, which is the printed side, and swap at each bend.
+fn is_left(span: Int, line: Int) -> Bool { (span + line) % 2 == 1 }
+
+fn Plain.offset(self, span: Int, line: Int) -> Vec2<F64> {
+  left = vec2(-@forward(span).y, @forward(span).x) * @depth / 2.0
+  if is_left(span, line) { left } else { -left }
+}
+
+// Seen from the side, a line turns where its parts beside two spans cross.
+fn Plain.corner(self, row: Int, line: Int) -> Vec2<F64> {
+  if row == 0 { return @points[0] + @offset(0, line) }
+  before = @points[row] + @offset(row - 1, line)
+  if row == @spans() { return before }
+
+  after = @points[row] + @offset(row, line)
+  (incoming, outgoing) = (@forward(row - 1), @forward(row))
+  before + incoming * ((after - before).cross(outgoing) / incoming.cross(outgoing))
+}
+
+fn Plain.place(self, row: Int, line: Int) -> Vec3<F64> {
+  Vec3.of(@corner(row, line), @spread * F64(line) / F64(2 * @pleats))
+}
+
+// How much of a line runs beside a span. It's negative if the span's zigzags have crossed.
+fn Plain.run(self, span: Int, line: Int) -> F64 {
+  (@corner(span + 1, line) - @corner(span, line)).dot(@forward(span))
+}
+
+pub fn Plain.narrowest_gap(self) -> F64 {
+  List.filled_by(@spans(), span => min(@run(span, 0), @run(span, 1))).min() else panic("no spans")
+}
+
+fn Plain.flat(self, row: Int, line: Int) -> Vec2<F64> {
+  strip = (@place(0, 1) - @place(0, 0)).length()
+  vec2(strip * F64(line), List.filled_by(row, span => @run(span, line)).sum())
+}
+
+pub fn Plain.edge(self) -> List<Vec2<F64>> {
+  (rows, lines) = (@spans(), 2 * @pleats)
+  [@flat(0, 0), @flat(0, lines), @flat(rows, lines), @flat(rows, 0)]
+}
+
+// The ridges, and then the valleys.
+pub fn Plain.creases(self) -> (List<Segment>, List<Segment>) {
+  var ridges = List<Segment>(), valleys = List<Segment>()
+  for span in 0..@spans() {
+    for line in 1..2 * @pleats {
+      segment: Segment = [@flat(span, line), @flat(span + 1, line)]
+      if is_left(span, line) { ridges.push(segment) } else { valleys.push(segment) }
+    }
+  }
+
+  for bend in 1..@spans() {
+    turns_right = @forward(bend - 1).cross(@forward(bend)) < 0.0
+    for line in 0..2 * @pleats {
+      segment: Segment = [@flat(bend, line), @flat(bend, line + 1)]
+      if turns_right { ridges.push(segment) } else { valleys.push(segment) }
+    }
+  }
+
+  (ridges, valleys)
+}
+
+// Each facet as it's seen from 60° round and 20° up, in millimeters with y going down.
+pub fn Plain.picture(self) -> List<List<Vec2<F64>>> {
+  (around, above) = (60.0.to_radians(), 20.0.to_radians())
+  var facets = List<List<Vec2<F64>>>()
+  for row in 0..@spans() {
+    for line in 0..2 * @pleats {
+      facets.push([(0, 0), (0, 1), (1, 1), (1, 0)].map(((down, over)) => {
+        Vec3 { x, y, z } = @place(row + down, line + over)
+        near = x * around.sin() + z * around.cos()
+        vec2(x * around.cos() - z * around.sin(), near * above.sin() - y * above.cos())
+      }))
+    }
+  }
+
+  facets
+}
