@@ -1,4 +1,4 @@
-import test_tabs { BrowserTab, css, open_tab }
+import test_tabs { BoundingBox, BrowserTab, css, open_tab }
 
 with test_tabs
 
@@ -6,8 +6,10 @@ fn view_box(tab: BrowserTab, page: Int) -> Text? {
   tab.attribute(css("figure:nth-of-type({page}) svg"), "viewBox")
 }
 
+fn to_mm(pixels: F64) -> F64 { pixels * 25.4 / 96.0 }
+
 fn printed_mm(tab: BrowserTab) -> F64 {
-  tab.bounding_box(css("figure:first-of-type svg")).width * 25.4 / 96.0
+  to_mm(tab.bounding_box(css("figure:first-of-type svg")).width)
 }
 
 test "paper gets only the pattern, shrunk to one page by as much as it says" {
@@ -38,6 +40,36 @@ test "at full size, the pattern is spread over pages that join" {
   expect tab.texts(css("figcaption"))[1]
     .starts_with("295 × 335 mm, at 100%. Gather to 220 mm across. Row 1, column 2.")
   expect printed_mm(tab).is_near(185.0, 0.05)
+}
+
+test "each kind of line is printed as the caption says" {
+  tab = open_tab("/?design=1_16_60_rectangle_gold_lying_unlit_0-0_0-50_30-50")
+  tab.set_printing(true)
+  expect tab.has_text(css("figcaption"), "Solid red: ridge. Dashed blue: valley. Black: cut.")
+  for (marks, data) in [
+    ("[stroke='#c23b22']:not([stroke-dasharray])", "M34,0 34,42M0,58 34,42M34,42 68,58"),
+    ("[stroke='#1f63ad'][stroke-dasharray='1.6 1.1']", "M34,42 34,80"),
+    ("[stroke='black']:not([stroke-dasharray])", "M0,0 68,0 68,80 0,80Z"),
+  ] {
+    expect tab.attribute(css("#printed {marks}"), "d") == data
+  }
+}
+
+test "every page shows the pattern at full size, moved along to its own part" {
+  // The sheet is 208 by 420 mm.
+  tab = open_tab("/?design=1_40_192_rectangle_gold_lying_unlit_0-0_0-180_240-180")
+  tab.click("Print…")
+  tab.click("At full size, on 4 pages to trim and join")
+  tab.click("Print")
+  tab.set_printing(true)
+  (frames, patterns) =
+    (tab.bounding_boxes(css("figure svg")), tab.bounding_boxes(css("figure use")))
+  expect frames.size == 4 and patterns.size == 4
+  for i, (left, top) in [(1.0, 1.0), (-184.0, 1.0), (1.0, -234.0), (-184.0, -234.0)] {
+    BoundingBox { x, y, width, height } = patterns[i]
+    expect to_mm(width).is_near(208.0, 0.05) and to_mm(height).is_near(420.0, 0.05)
+    expect to_mm(x - frames[i].x).is_near(left, 0.05) and to_mm(y - frames[i].y).is_near(top, 0.05)
+  }
 }
 
 test "a small sheet needs no choice of size" {
