@@ -20,7 +20,7 @@
 }
 
 .legend li { display: flex; align-items: center; gap: 0.5rem; margin: 0 }
-.legend li::before { content: ""; width: 1.25rem; border-top: 2px solid var(--ridge) }
+.legend li::before { content: ""; width: 1.5rem; border-top: 2px solid var(--ridge) }
 .legend .valley::before { border-top: 2px dashed light-dark(var(--valley), #6aa7e8) }
 
 #sheet-size { position: absolute; inset: auto auto 0.75rem 0.6rem; padding: 0.1rem 0.4rem; border-radius: 6px; background: var(--well) }

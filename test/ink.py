@@ -1,0 +1,286 @@
+#!/usr/bin/env python3
+"""Looks at the built page's pixels, on the screen and as it's printed.
+
+A page test can read a line's attributes, but not what the style sheets make of them.
+"""
+import base64
+import contextlib
+import fcntl
+import functools
+import http.server
+import json
+import math
+import os
+import re
+import shutil
+import signal
+import subprocess
+import tempfile
+import threading
+import time
+
+# One pleat and one right angle, worked out by hand. Each strip is 40 mm deep and 96 across, so 104
+# wide, and the zigzag reaches 20 mm each way.
+DESIGN = "1_40_192_rectangle_gold_lying_unlit_0-0_0-180_240-180"
+EDGE = [(0, 0), (104, 0), (208, 0), (208, 200), (208, 420), (104, 420), (0, 420), (0, 200)]
+LINES = [
+    ("solid red", (104, 0), (104, 160)),
+    ("solid red", (0, 200), (104, 160)),
+    ("solid red", (104, 160), (208, 200)),
+    ("dashed blue", (104, 160), (104, 420)),
+    *(("solid black", EDGE[i - 1], EDGE[i]) for i in range(len(EDGE))),
+    ("blank", (52, 0), (52, 160)),
+]
+
+# Its sheet is 306 by 840 mm, so its first pages are as large as a page gets, with long captions.
+LARGE_DESIGN = "2_14_300_rectangle_gold_lying_unlit_0-0_0-180_240-180_240-0_0-0"
+
+PIXELS_PER_MM = 96 / 25.4
+PIXEL_RATIO = 3
+PAPER_INCHES = {"A4": (8.27, 11.69), "US Letter": (8.5, 11)}
+
+
+class Browser:
+    """One tab of Chromium, driven through the pipes of its DevTools protocol."""
+
+    def __init__(self, profile, site):
+        self.site = site
+        (their_input, to_browser), (from_browser, their_output) = os.pipe(), os.pipe()
+
+        # Chromium expects them as descriptors 3 and 4.
+        def hand_over():
+            ends = [fcntl.fcntl(end, fcntl.F_DUPFD, 5) for end in (their_input, their_output)]
+            os.dup2(ends[0], 3)
+            os.dup2(ends[1], 4)
+
+        names = [os.environ.get("CHROME_PATH"), "chromium", "chromium-browser", "google-chrome"]
+        program = next(filter(None, (name and shutil.which(name) for name in names)), None)
+        assert program, "Chromium isn't on PATH"
+        flags = ["--headless", "--remote-debugging-pipe", "--disable-background-networking"]
+        if os.geteuid() == 0:
+            flags.append("--no-sandbox")  # Chromium has no sandbox for root.
+        self.process = subprocess.Popen(
+            [program, *flags, f"--user-data-dir={profile}"],
+            preexec_fn=hand_over, close_fds=False, stderr=subprocess.DEVNULL,
+        )
+        os.close(their_input)
+        os.close(their_output)
+        self.writer, self.reader = open(to_browser, "wb"), open(from_browser, "rb")
+        self.unread, self.last_id, self.session = b"", 0, {}
+        tab = self.call("Target.createTarget", url="about:blank")
+        self.session = self.call("Target.attachToTarget", flatten=True, **tab)
+
+    def call(self, method, **params):
+        self.last_id += 1
+        request = {"id": self.last_id, "method": method, "params": params, **self.session}
+        self.writer.write(json.dumps(request).encode() + b"\0")
+        self.writer.flush()
+        while True:
+            while b"\0" not in self.unread:
+                more = self.reader.read1(1 << 20)
+                assert more, "Chromium has stopped"
+                self.unread += more
+            message, self.unread = self.unread.split(b"\0", 1)
+            reply = json.loads(message)
+            if reply.get("id") == self.last_id:
+                assert "error" not in reply, reply
+                return reply["result"]
+
+    def close(self):
+        self.writer.close()  # That tells Chromium to quit.
+        try:
+            self.process.wait(20)
+        finally:
+            self.process.kill()
+
+    def run(self, function, *arguments):
+        call = f"({function})(...{json.dumps(arguments)})"
+        reply = self.call("Runtime.evaluate", expression=call, awaitPromise=True, returnByValue=True)
+        assert "exceptionDetails" not in reply, reply["exceptionDetails"]
+        return reply["result"].get("value")
+
+    def wait_for(self, function, *arguments):
+        while not self.run(function, *arguments):
+            time.sleep(0.05)
+
+    def click(self, label):
+        self.wait_for("""label => {
+            const found = [...document.querySelectorAll("button, label")]
+              .find(control => new RegExp(label).test(control.textContent.trim()))
+            found?.click()
+            return !!found
+        }""", label)
+
+    def show_as(self, media, scheme="light"):
+        features = [{"name": "prefers-color-scheme", "value": scheme}]
+        self.call("Emulation.setEmulatedMedia", media=media, features=features)
+
+    def visit(self, design, size):
+        self.show_as("screen")
+        self.call("Emulation.setDeviceMetricsOverride",
+                  width=1280, height=1000, deviceScaleFactor=PIXEL_RATIO, mobile=False)
+        self.call("Page.navigate", url=f"{self.site}/?design={design}")
+        self.wait_for("size => document.querySelector('#sheet-size')?.textContent == size", size)
+
+    def choose_full_size(self):
+        self.click("^Print…$")
+        self.click("^At full size")
+        self.click("^Cancel$")
+        self.wait_for("() => !document.querySelector('dialog')")
+
+    def boxes(self, selector):
+        return self.run("""selector => [...document.querySelectorAll(selector)]
+            .map(element => element.getBoundingClientRect().toJSON())""", selector)
+
+    def colors_along(self, lines):
+        """For each point of each line, the colors within a pixel or so of it in the window."""
+        picture = self.call("Page.captureScreenshot")["data"]
+        return self.run("""async (picture, lines, ratio) => {
+            const bytes = Uint8Array.from(atob(picture), c => c.charCodeAt(0))
+            const image = await createImageBitmap(new Blob([bytes]))
+            const canvas = new OffscreenCanvas(image.width, image.height)
+            const context = canvas.getContext("2d", { willReadFrequently: true })
+            context.drawImage(image, 0, 0)
+            return lines.map(line => line.map(spots => spots.map(([x, y]) =>
+              [...context.getImageData(x * ratio, y * ratio, 1, 1).data.slice(0, 3)])))
+        }""", picture, lines, PIXEL_RATIO)
+
+
+def ink_of(colors):
+    """Which ink shows among some neighboring pixels, if any."""
+    if any(red > 150 and red - max(green, blue) > 80 for red, green, blue in colors):
+        return "red"
+    if any(blue > 150 and blue - red > 80 for red, _, blue in colors):
+        return "blue"
+    return "black" if any(max(color) < 110 for color in colors) else None
+
+
+def described(inks):
+    """A line in the words of the printed caption."""
+    kinds = set(inks) - {None}
+    if len(kinds) != 1:
+        return " and ".join(sorted(kinds)) or "blank"
+    if None not in inks:
+        return f"solid {inks[0]}"
+    dashes = sum(ink is not None and after is None for ink, after in zip(inks, inks[1:]))
+    is_dashed = dashes >= max(2, len(inks) / 20) and 0.2 < inks.count(None) / len(inks) < 0.7
+    return f"{'dashed' if is_dashed else 'broken'} {kinds.pop()}"
+
+
+def points_on(start, end, margin):
+    """Points a pixel apart along a line, each with the spots that are just to either side of it."""
+    length = math.dist(start, end)
+    dx, dy = (end[0] - start[0]) / length, (end[1] - start[1]) / length
+    return [
+        [(start[0] + dx * at - dy * aside / 3, start[1] + dy * at + dx * aside / 3)
+         for aside in range(-3, 4)]
+        for at in range(margin, int(length) - margin)
+    ]
+
+
+def check_sheet(browser, where, to_window, box):
+    """Checks what's inside the box of each line, and returns those that it saw."""
+    def is_in_box(spots):
+        return all(box["left"] + 1 < x < box["right"] - 1 and box["top"] + 1 < y < box["bottom"] - 1
+                   for x, y in spots)
+
+    # Other lines meet each one at its ends, so those are left out.
+    parts = {line: list(filter(is_in_box, points_on(to_window(*line[1]), to_window(*line[2]), 6)))
+             for line in LINES}
+    parts = {line: points for line, points in parts.items() if len(points) >= 30}
+    for line, colors in zip(parts, browser.colors_along(list(parts.values()))):
+        found = described([ink_of(near) for near in colors])
+        assert found == line[0], f"{where}, {line[1]} to {line[2]} is {found}, and not {line[0]}"
+    return set(parts)
+
+
+def check_screen(browser, scheme):
+    browser.show_as("screen", scheme)
+    scale, left, top = browser.run("""() => {
+        const { a, e, f } = document.querySelector("#pattern").getScreenCTM()
+        return [a, e, f]
+    }""")
+    [box] = browser.boxes("#pattern")
+    seen = check_sheet(browser, f"On a {scheme} screen",
+                       lambda x, y: (left + x * scale, top + y * scale), box)
+    assert seen == set(LINES), f"On a {scheme} screen, part of the sheet is out of sight"
+
+    # Each entry of the legend begins with a sample that's 24 pixels long.
+    for kind, expected in [("ridge", "solid red"), ("valley", "dashed blue")]:
+        [entry] = browser.boxes(f".legend .{kind}")
+        middle = entry["top"] + entry["height"] / 2
+        sample = points_on((entry["left"], middle), (entry["left"] + 24, middle), 1)
+        inks = [ink_of(near) for near in browser.colors_along([sample])[0]]
+        found = described([None if ink == "black" else ink for ink in inks])  # The well may be dark.
+        assert found == expected, f"The {scheme} legend shows a {kind} as {found}"
+
+
+def check_printout(browser, percent, corners):
+    """`corners` has the place on the sheet where each page begins, in millimeters."""
+    browser.show_as("print")
+    captions = browser.run("() => [...document.querySelectorAll('figcaption')].map(c => c.innerText)")
+    assert len(captions) == len(corners), captions
+    scale, seen = PIXELS_PER_MM * percent / 100, set()
+    for page, (left, top) in enumerate(corners):
+        assert f"at {percent}%" in captions[page], captions[page]
+        assert captions[page].endswith("Solid red: ridge. Dashed blue: valley. Black: cut.")
+        browser.run("page => document.querySelectorAll('figure')[page].scrollIntoView()", page)
+        box = browser.boxes("figure svg")[page]
+        seen |= check_sheet(
+            browser, f"On page {page + 1} at {percent}%",
+            lambda x, y: (box["left"] + (x - left) * scale, box["top"] + (y - top) * scale), box,
+        )
+    assert seen == set(LINES), f"At {percent}%, no page has {set(LINES) - seen}"
+
+
+def check_paper(browser, pages):
+    """A printout that overflowed would take more sheets of paper than it has pages."""
+    browser.show_as("")
+    for name, (width, height) in PAPER_INCHES.items():
+        pdf = base64.b64decode(browser.call("Page.printToPDF", paperWidth=width, paperHeight=height)["data"])
+        sheets = len(re.findall(rb"/Type\s*/Page\b", pdf))
+        assert sheets == pages, f"{pages} pages took {sheets} sheets of {name}"
+
+    # One that was too wide would be shrunk to fit, inside margins of 10 mm.
+    browser.show_as("print")
+    assert all(box["right"] / PIXELS_PER_MM <= 190 for box in browser.boxes("figure svg"))
+
+
+def check(browser):
+    browser.visit(DESIGN, "208 × 420 mm")
+    check_screen(browser, "light")
+    check_screen(browser, "dark")
+    check_printout(browser, 55, [(-1, -1)])
+    check_paper(browser, 1)
+
+    browser.show_as("screen")
+    browser.choose_full_size()
+    check_printout(browser, 100, [(-1, -1), (184, -1), (-1, 234), (184, 234)])
+
+    browser.visit(LARGE_DESIGN, "306 × 840 mm")
+    browser.choose_full_size()
+    check_paper(browser, 8)
+
+
+class QuietFiles(http.server.SimpleHTTPRequestHandler):
+    def log_message(self, *_):
+        pass
+
+
+def give_up(*_):
+    raise TimeoutError("the checks took over five minutes")
+
+
+def main():
+    signal.signal(signal.SIGALRM, give_up)
+    signal.alarm(300)
+    files = functools.partial(QuietFiles, directory=os.environ["SITE"])
+    server = http.server.ThreadingHTTPServer(("127.0.0.1", 0), files)
+    with tempfile.TemporaryDirectory(ignore_cleanup_errors=True) as profile:
+        site = f"http://127.0.0.1:{server.server_port}"
+        with contextlib.closing(Browser(profile, site)) as browser:
+            threading.Thread(target=server.serve_forever, daemon=True).start()
+            check(browser)
+
+
+main()
