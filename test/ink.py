@@ -100,16 +100,23 @@ class Browser:
         return reply["result"].get("value")
 
     def wait_for(self, function, *arguments):
-        while not self.run(function, *arguments):
+        deadline = time.monotonic() + 60
+        while not (found := self.run(function, *arguments)):
+            assert time.monotonic() < deadline, f"this never came true: {function} {arguments}"
             time.sleep(0.05)
+        return found
 
     def click(self, label):
-        self.wait_for("""label => {
-            const found = [...document.querySelectorAll("button, label")]
+        """Clicks with the mouse, once nothing on the page is moving."""
+        middle = self.wait_for("""label => {
+            const box = [...document.querySelectorAll("button, label")]
               .find(control => new RegExp(label).test(control.textContent.trim()))
-            found?.click()
-            return !!found
+              ?.getBoundingClientRect()
+            const isStill = document.getAnimations().every(one => one.playState != "running")
+            return isStill && box && { x: box.x + box.width / 2, y: box.y + box.height / 2 }
         }""", label)
+        for kind in ["mousePressed", "mouseReleased"]:
+            self.call("Input.dispatchMouseEvent", type=kind, button="left", clickCount=1, **middle)
 
     def show_as(self, media, scheme="light"):
         features = [{"name": "prefers-color-scheme", "value": scheme}]
@@ -122,11 +129,12 @@ class Browser:
         self.call("Page.navigate", url=f"{self.site}/?design={design}")
         self.wait_for("size => document.querySelector('#sheet-size')?.textContent == size", size)
 
-    def choose_full_size(self):
+    def print_full_size(self):
         self.click("^Print…$")
         self.click("^At full size")
-        self.click("^Cancel$")
-        self.wait_for("() => !document.querySelector('dialog')")
+        self.run("() => { window.print = () => { window.wasPrinted = true } }")
+        self.click("^Print$")
+        self.wait_for("() => window.wasPrinted")
 
     def boxes(self, selector):
         return self.run("""selector => [...document.querySelectorAll(selector)]
@@ -254,11 +262,11 @@ def check(browser):
     check_paper(browser, 1)
 
     browser.show_as("screen")
-    browser.choose_full_size()
+    browser.print_full_size()
     check_printout(browser, 100, [(-1, -1), (184, -1), (-1, 234), (184, 234)])
 
     browser.visit(LARGE_DESIGN, "306 × 840 mm")
-    browser.choose_full_size()
+    browser.print_full_size()
     check_paper(browser, 8)
 
 

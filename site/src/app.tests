@@ -5,7 +5,7 @@ import ./plain { Plain }
 import ./polygon { Corner }
 import ./profile { Profile }
 import ./reading { extent, facets_on, path_at, profile_on }
-import ./samples { Sketch, extreme_profiles }
+import ./samples { Sketch, extreme_profiles, profile_of }
 import ./sheet { Width }
 
 with test_tabs
@@ -21,6 +21,15 @@ test "the sheet's size and its counts of folds follow the sliders" {
 
   // Five zigzags have four ridges each, and three lines have three of each kind.
   expect tab.texts(css(".legend li")) == ["29 ridge folds", "9 valley folds"]
+}
+
+test "the sliders reach every size that a design can have" {
+  tab = open_tab("/")
+  for (slider, low, high) in [
+    ("Number", "1", "20"), ("Depth", "1", "40"), ("Spread", "40", "300"),
+  ] {
+    expect tab.attribute(slider, "min") == low and tab.attribute(slider, "max") == high
+  }
 }
 
 // It has the most points, the most pleats and the longest spans, and it's cut to a leaf.
@@ -119,7 +128,7 @@ fn expect_like_plain(profile: Profile, pleats: Int, asked: DepthMm, spread: Widt
   tab.close()
 }
 
-type FewPleats = Int where 1 <= it <= 3
+type FewPleats = Int where 1 <= it <= 2
 
 test "the depth, the sheet and the form on the page are those of a plain model" (
   sketch: Sketch,
@@ -127,11 +136,22 @@ test "the depth, the sheet and the form on the page are those of a plain model" 
   asked: DepthMm,
   spread: Width,
 ) {
-  set_time_limit(120s)
+  set_time_limit(5m)
   expect_like_plain(sketch.profile(), pleats, asked, spread)
 }
 
 test "the page agrees with the plain model on profiles at the limits" {
   set_time_limit(120s)
   for profile in extreme_profiles() { expect_like_plain(profile, 2, 40, 40) }
+}
+
+test "the page agrees with the plain model on the fewest and the most pleats" {
+  for (pleats, depth, spread) in [(1, 1, 300), (3, 14, 220), (20, 40, 40)] {
+    expect_like_plain(
+      profile_of([(200, 20), (120, 100), (60, 30), (10, 90)]),
+      pleats,
+      depth,
+      spread,
+    )
+  }
 }

@@ -40,6 +40,10 @@ pub fn Design.tightest_spans(self) -> List<Int> {
     0 <= i < shown.spans.size and is_crowded(shown.spans[i], shown.depth + 1)
   }
 
+  claim every i, span in shown.spans {
+    if shown.depth < @depth_mm * 10 and is_crowded(span, shown.depth + 1) { result.has(i) }
+  }
+
   sheet = @sheet()
   if sheet.depth == @depth_mm * 10 { return [] }
 

@@ -1,5 +1,6 @@
 import test_tabs { BrowserTab, css, open_tab, wait }
 import ./polygon
+import ./presets { Preset }
 import ./reading { extent, facets_on, path_at }
 
 with test_tabs
@@ -97,4 +98,34 @@ test "the paper and the lamp change the colors, and not the shape" {
   tab.click("Light inside")
   expect coral != moss and moss != nearest_fill(tab)
   expect facets_on(tab) == shape and path_at(tab, ".shadow").is_empty()
+}
+
+test "opened flat, a leaf's facets fill its outline, whether it lies or stands" {
+  is_standing = each(false, true)
+  tab = open_tab("/")
+  tab.click("Cut to a leaf")
+  tab.type(slider, "0")
+  turn_with(tab, "right", 6)
+  if is_standing {
+    tab.click("Stand on end")
+    turn_with(tab, "up", 2)
+  } else {
+    turn_with(tab, "down", 9)
+  }
+
+  (facets, edge) = (facets_on(tab), path_at(tab, "#pattern .paper"))
+  scale = extent(facets).length() / extent(edge).length()
+  area = facets.sum(corners => polygon.area(corners)) / (scale * scale)
+  expect (area / polygon.area(edge[0])).is_near(1.0, 0.0005)
+}
+
+test "the whole of each preset's form is in the picture" {
+  tab = open_tab("/")
+  expect tab.attribute(css("#form"), "viewBox") == "-208 -208 416 416"
+  for preset in Preset.all {
+    tab.click(preset.label)
+    reach =
+      facets_on(tab).flat_map(corners => corners.map(corner => corner.length())).max() else 0.0
+    expect 100.0 < reach < 200.01
+  }
 }

@@ -48,3 +48,13 @@ test "the model rests on its floor, and just fits its ball" (sketch: Sketch, is_
   expect corners.map(corner => corner.y).min() == model.floor
   expect corners.map(corner => corner.length()).max() == model.radius
 }
+
+test "standing the form on end turns it, and doesn't mirror it" (sketch: Sketch) {
+  form = Form(Sheet(sketch.profile(), 2, 80, 150), 1.0)
+  for is_standing in [false, true] {
+    for facet in Model(form, :rectangle, is_standing).strips.flat_map(strip => strip) {
+      [a, b, c, d] = facet.corners else panic("an uncut facet has four corners")
+      expect ((c - a).cross(d - b).normalize_or_zero() - facet.normal).length() < 1e-6
+    }
+  }
+}

@@ -1,5 +1,6 @@
-// A plain model of the folded paper, to check the page against. It shares no code with the page, and
-// works the other way round: it builds the form from the profile, and measures that to get the sheet.
+// A plain model of the folded paper, to check the page against. It shares no code with the page,
+// and works the other way round: it builds the form from the profile, and measures that to get the
+// sheet.
 import vectors { Vec2, Vec3, vec2, vec3 }
 
 pub data Plain { points: List<Vec2<F64>>, pleats: Int, depth: F64, spread: F64 }
@@ -9,9 +10,12 @@ type Segment = List<Vec2<F64>>
 
 fn Plain.spans(self) -> Int { @points.size - 1 }
 
-fn Plain.forward(self, span: Int) -> Vec2<F64> { (@points[span + 1] - @points[span]).normalize_or_zero() }
+fn Plain.forward(self, span: Int) -> Vec2<F64> {
+  (@points[span + 1] - @points[span]).normalize_or_zero()
+}
 
-// Lines take turns to stand on the profile's left, which is the printed side, and swap at each bend.
+// Lines take turns to stand on the profile's left, which is the printed side, and swap at each
+// bend.
 fn is_left(span: Int, line: Int) -> Bool { (span + line) % 2 == 1 }
 
 fn Plain.offset(self, span: Int, line: Int) -> Vec2<F64> {

@@ -79,3 +79,13 @@ test "a small sheet needs no choice of size" {
   tab.press("escape")
   expect tab.count(css("dialog")) == 0
 }
+
+test "the steps say which way to fold each kind of line, and how far to gather the pleats" {
+  tab = open_tab("/")
+  tab.click("Print…")
+  steps = tab.texts(css(".steps li"))
+  expect steps[0].starts_with("Cut along the black edge")
+  expect steps[2].contains("solid red line up into a ridge")
+    and steps[2].contains("dashed blue line down into a valley")
+  expect steps[3].ends_with("until they're 136 mm across.")
+}

@@ -132,3 +132,22 @@ test "the deepest pleats are drawn in full when the profile has room for them" {
   // Each strip is 40 mm deep and 30 across, and the right angle's zigzag reaches 20 mm each way.
   expect tab.attribute(css("#pattern .ridge"), "d") == "M50,0 50,30M0,70 50,30M50,30 100,70"
 }
+
+test "a point stays if its neighbors would be in line without it" {
+  tab = open_tab("/?design=3_8_99_rectangle_gold_lying_unlit_0-0_40-0_60-50_80-0")
+  tab.press_in("Bend 2", "delete")
+  expect profile_on(tab) == [(0, 0), (40, 0), (60, 50), (80, 0)]
+  expect tab.is_visible(
+    "Without that point, its neighbors would be in line or too close. Move one of them first."
+  )
+}
+
+test "the keys do nothing in the middle of a drag, so Escape still takes all of it back" {
+  tab = open_tab("/")
+  pull(tab, (120, 146), (120, 170))
+  tab.press("left")
+  tab.press("delete")
+  expect profile_on(tab) == vault[..3] + [(120, 170)] + vault[4..]
+  tab.press("escape")
+  expect profile_on(tab) == vault and tab.is_disabled("Undo")
+}

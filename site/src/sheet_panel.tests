@@ -58,3 +58,17 @@ test "the saved file has the sheet at its true size, with a path for each kind o
     </svg>
     """
 }
+
+test "a leaf is printed and saved just as it's shown" {
+  tab = open_tab("/")
+  tab.click("Cut to a leaf")
+  tab.click("Save as SVG")
+  saved = tab.downloads()[0].text().lines()
+  for i, (class, id) in [("paper", "cut"), ("ridge", "ridges"), ("valley", "valleys")] {
+    shown = tab.attribute(css("#pattern .{class}"), "d") else panic("there's no such path")
+    expect saved[i + 1].contains("id=\"{id}\"") and saved[i + 1].contains(" d=\"{shown}\"")
+    tab.set_printing(true)
+    expect tab.attribute(css("#printed path:nth-child({i + 1})"), "d") == shown
+    tab.set_printing(false)
+  }
+}
