@@ -53,8 +53,10 @@ pub fn Form.new(take sheet: Sheet, progress: Progress) -> Form {
   start = vec2(F64(first.x), F64(first.y))
   var legs: List<Leg> = [Leg { start, heading: Direction.at(first_heading(sheet, progress)) }]
   for row in 1..sheet.spans.size {
-    invariant legs.size == row
-    invariant every i in 1..row { follows(legs[i - 1], legs[i], sheet.spans[i - 1], progress) }
+    // This is what joins the facets of one span to those of the next.
+    invariant every i in 1..legs.size {
+      follows(legs[i - 1], legs[i], sheet.spans[i - 1], progress)
+    }
 
     (leg, span) = (legs[row - 1], sheet.spans[row - 1])
     heading = leg.heading.bent(cotangent_of(span.end), progress)
@@ -74,7 +76,6 @@ pub fn Form.pose(self, node: Node) -> Pose {
   require node.row < @sheet.spans.size
   claim never panics
 
-  proof is_in_reach(@sheet, node)
   leg = @legs[node.row]
   slope = if is_raised(node) { @rising.flipped() } else { @rising }
 

@@ -152,15 +152,12 @@ pub proof fn has_no_tears(
   other: Node,
 ) {
   require form.sheet.is_corner(node, one), form.sheet.is_corner(node, other)
-
   require model.is_of(form, outline)
 
   spec a = model.strips[one.line][one.row]
   spec b = model.strips[other.line][other.row]
   claim meet_at(a, b, form.sheet.flat(node))
 
-  prove is_posed(a, form.pose(one), model.stance)
-  prove is_posed(b, form.pose(other), model.stance)
   shows_joins(form, model.stance, node, one, other)
   corners_meet(a, b, form.pose(one), form.pose(other), model.stance, form.sheet.flat(node))
 }

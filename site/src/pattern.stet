@@ -41,8 +41,6 @@ pub fn Pattern.new(sheet: Sheet, outline: Outline) -> Pattern {
       }
     }
 
-    invariant if outline == :rectangle { are_whole(marks, creases[..i], sheet) }
-
     ends = (sheet.flat(crease.from), sheet.flat(crease.to))
     kept = if outline == :rectangle {
       some(ends)

@@ -32,12 +32,7 @@ pub fn Direction.climbing(height: F64, width: F64) -> Direction {
 
   sine = min(height / width, 1.0)
   cosine = (1.0 - sine * sine).sqrt()
-  prove (cosine * cosine + sine * sine - 1.0).abs() <= 1e-14
-  prove ((cosine * cosine + sine * sine).sqrt() - 1.0).abs() <= 2e-14
-  slope = Direction.toward(cosine, sine)
-  prove (slope.y - sine).abs() <= 2e-12
-  prove ((slope.y - sine) * width).abs() <= 5e-10
-  slope
+  Direction.toward(cosine, sine)
 }
 
 pub fn Direction.flipped(self) -> Direction {

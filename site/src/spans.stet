@@ -105,12 +105,19 @@ fn left_lean(cotangent: F64) -> Lean {
   prove cosecant <= 30.1
   prove cosecant + cotangent >= 0.01
   lean = whole((cosecant + cotangent) * right_angle_lean)
-  prove (F64(lean) / 50_000.0 - cosecant - cotangent).abs() <= 1.1e-5
-  prove (cosecant * cosecant - 1.0 - cotangent * cotangent).abs() <= 1e-10
-  spec off = F64(lean) / 50_000.0 - cotangent
-  prove (off - cosecant).abs() <= 1.2e-5
-  prove (off * off - cosecant * cosecant).abs() <= 8e-4
+  proof doubles_back(F64(lean) / 50_000.0, cotangent, cosecant)
   lean
+}
+
+// The cotangent of half an angle is the angle's cotangent plus its cosecant.
+proof fn doubles_back(half: F64, cotangent: F64, cosecant: F64) {
+  require half.abs() <= 61.0, cotangent.abs() <= 30.001, 0.0 <= cosecant <= 30.1
+  require (half - cosecant - cotangent).abs() <= 1.1e-5
+  require (cosecant * cosecant - 1.0 - cotangent * cotangent).abs() <= 1e-10
+  claim (half * half - 1.0 - 2.0 * half * cotangent).abs() <= 1e-3
+
+  prove (half - cotangent + cosecant).abs() <= 61.0
+  prove ((half - cosecant - cotangent) * (half - cotangent + cosecant)).abs() <= 8e-4
 }
 
 // The cotangent of half the turn that has this lean.

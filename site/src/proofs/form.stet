@@ -48,7 +48,6 @@ proof fn climbs(form: Form, facet: Node, line: Int, slope: Direction) {
   claim (slope.x * run - (form.across(line) - form.across(facet.line))).abs() <= 1e-7
 
   if line != facet.line {
-    prove is_raised(there) != is_raised(facet)
     spec depth = form.sheet.depth_mm() * form.progress
     prove 0.0 <= depth <= 41.0
     crosses(form.rising, slope, is_raised(facet), strip, depth, facet.line, form.sheet.pleats)
@@ -219,18 +218,58 @@ proof fn reflected(
   claim (leg.place(end.x, end.y).x - next.place(start.x, start.y).x).abs() <= 1e-5
   claim (leg.place(end.x, end.y).y - next.place(start.x, start.y).y).abs() <= 1e-5
 
+  (reach, height) = (half * run, half * progress)
+  prove reach.abs() <= 1300.0 and height.abs() <= 21.0
+  prove (end.x - (span.length_mm() + reach)).abs() <= 2e-7 and (start.y - -height).abs() <= 2e-7
+  mirrored(leg, next, span, progress, half)
+  hardly_moves(leg, end, span.length_mm() + reach, height)
+  hardly_moves(next, start, reach, -height)
+  (a, b) = (leg.place(end.x, end.y), leg.place(span.length_mm() + reach, height))
+  (c, d) = (next.place(reach, -height), next.place(start.x, start.y))
+  links(a.x, b.x, c.x, d.x)
+  links(a.y, b.y, c.y, d.y)
+}
+
+// The same, for a node that's exactly where it should be.
+proof fn mirrored(leg: Leg, next: Leg, span: Span, progress: Progress, half: F64) {
+  require follows(leg, next, span, progress), half.abs() <= 20.1
+
+  spec run = cotangent_of(span.end)
+  spec end = leg.place(span.length_mm() + half * run, half * progress)
+  spec start = next.place(half * run, -(half * progress))
+  claim (end.x - start.x).abs() <= 1e-6
+  claim (end.y - start.y).abs() <= 1e-6
+
   (a, b) = (leg.heading, next.heading)
   prove (((a.x * run - a.y * progress) - (b.x * run + b.y * progress)) * half).abs() <= 3e-7
   prove (((a.y * run + a.x * progress) - (b.y * run - b.x * progress)) * half).abs() <= 3e-7
-  stays_small(end.x - span.length_mm() - half * run, a)
-  stays_small(end.y - half * progress, a)
-  stays_small(start.x - half * run, b)
-  stays_small(start.y + half * progress, b)
+}
+
+proof fn hardly_moves(leg: Leg, found: Vec2<F64>, along: F64, height: F64) {
+  require found.x.abs() <= 13_000.0,
+    found.y.abs() <= 21.0,
+    along.abs() <= 2000.0,
+    height.abs() <= 21.0
+  require (found.x - along).abs() <= 2e-7, (found.y - height).abs() <= 2e-7
+
+  spec exact = leg.place(along, height)
+  claim (leg.place(found.x, found.y).x - exact.x).abs() <= 1e-6
+  claim (leg.place(found.x, found.y).y - exact.y).abs() <= 1e-6
+  claim exact.x.abs() <= 1e4 and exact.y.abs() <= 1e4
+
+  stays_small(found.x - along, leg.heading)
+  stays_small(found.y - height, leg.heading)
+}
+
+proof fn links(a: F64, b: F64, c: F64, d: F64) {
+  require b.abs() <= 1e4, c.abs() <= 1e4
+  require (a - b).abs() <= 1e-6, (b - c).abs() <= 1e-6, (d - c).abs() <= 1e-6
+  claim (a - d).abs() <= 1e-5
 }
 
 proof fn stays_small(error: F64, heading: Direction) {
-  require error.abs() <= 1e-7
-  claim (error * heading.x).abs() <= 2e-7 and (error * heading.y).abs() <= 2e-7
+  require error.abs() <= 2e-7
+  claim (error * heading.x).abs() <= 2.1e-7 and (error * heading.y).abs() <= 2.1e-7
 }
 
 proof fn chains(a: Place, b: Place, c: Place, d: Place) {
