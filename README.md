@@ -4,9 +4,10 @@ Bend a line into the side view of a vault, a leaf or a lampshade, and this page 
 
 It's written in Stet, whose pages are experimental. It has been tried only in Chromium, and no pattern has been folded in real paper.
 
-    stet run       # serves it at http://127.0.0.1:8080
-    stet test      # runs the tests, some of them in Chromium
-    stet prove     # proves the claims
+    stet run              # serves it at http://127.0.0.1:8080
+    stet test             # runs the tests, some of them in Chromium
+    stet test --scripts   # also checks the built page's pixels, with Python 3
+    stet prove            # proves the claims
 
 ## Using it
 
@@ -21,23 +22,33 @@ The last change is saved in the browser, and each open tab keeps its own design.
 
 | Rule | Proved, for every design | Only tested |
 |-|-|-|
-| At each interior meeting point, ridges and valleys differ by exactly two. | In the sheet's list of creases, four meet at every interior point, three of one kind and one of the other (`creases_of`). | That this still holds after the sheet is cut, that the list is what's drawn, and that each crease is marked the way that it folds in the model. |
-| Facets keep their size between the sheet and the model. | Putting a facet in space keeps the distance between any two of its points, to within 0.001 mm² in its square (`keeps_distances`). | That the model is built from those facets, and that they stay joined at every stage of folding. |
+| At each interior meeting point, ridges and valleys differ by exactly two. | Four creases meet at every interior point, three of one kind and one of the other (`creases_of`). That's still so of the pattern's marks, at every such point that's strictly inside the cut edge (`Pattern.new`). | That each crease is marked the way that it folds in the model. |
+| Every crease is in the pattern. | There's one crease wherever two facets share a side, and none elsewhere (`creases_of`). An uncut sheet marks each from end to end (`Pattern.new`). | Where the leaf's edge cuts a crease, and that one which only passes through the leaf is marked. |
+| Ridges and valleys are marked differently, and the sheet prints. | The one-page scale is the largest whole percentage, up to 100, that fits the printed area (`fitting_percent`). | All the rest: that the screen, the printout and the file have the pattern's lines, their colors and dashes, and that the pages join and fit A4 and US Letter. |
+| Facets keep their size between the sheet and the model. | The model has every facet of the sheet (`Model.new`). Each side and diagonal is as long as on the sheet, to within 0.001 mm² in its square, at every stage of folding (`Facet`). | What the leaf's edge leaves of a facet, and that the picture shows the model. |
+| The paper doesn't tear. | All the facets that have a corner at a meeting point put it in the same place, to within 0.001 mm along each axis, at every stage of folding (`stays_joined`, `has_no_tears`). | That a leaf's facets add up to its outline. The claim leaves out the new corners that the cut makes. |
 | Zigzags never cross. | Along every pleat line, each zigzag stays at least 2 mm from every other, and from both ends of the uncut sheet (`rows_never_cross`). | Turning those positions into the drawing. |
-| When they would, the pleats get shallower and the profile stays unchanged. | The sheet's spans are measured from the profile alone, whatever the depth. The depth is what was asked for, or else the last tenth of a millimeter that every span has room for (`Sheet.new`). | That the measures of length, angle and room are right, and that the finished form passes within 0.1 mm of each point of the profile. |
+| When they would, the pleats get shallower and the profile stays unchanged. | A design's sheet has that design's profile, at the depth that was asked for, or else at the last tenth of a millimeter that keeps those 2 mm (`Design.sheet`). Each span is as long as it's drawn, and each zigzag's reach follows from its turn, apart from rounding (`spans_of`). A form takes its profile from its sheet. | That the page shows this sheet, that the finished form passes within 0.1 mm of each point of the profile, and that it's as wide as was asked. |
 
-It's also proved that a drag or a nudge moves no point but its own, and that the one-page scale is the largest whole percentage, up to 100, that fits the printed area. The proofs are about calls that return: they don't rule out a panic. The rest is only tested, including the order in which facets are painted, the controls, saving, links and printing. The shading was mostly judged by eye.
+It's also proved that the spans found to be tight are just those that hold the depth back, that a drag or a nudge moves no point but its own, and that a design's sheet can be laid out without a panic. The other proofs are about calls that return, so they don't rule out a panic in making the pattern or the model. The proofs of size and joining need every coordinate to be within 7 to 20 m of the origin, depending on the step. Where that isn't proved, it's checked at run time.
+
+No claim covers a view or a style sheet, so two checks stand between the proofs and what you see:
+
+- **A plain model** (site/src/plain.tests) shares no code with the page. For generated designs and those at the limits, the depth, every crease and every facet that the page draws have to match it. It covers the uncut, finished form from one camera.
+- **test/ink.py** reads the built page's pixels for one design, on a light and a dark screen and with the print styles. It also counts the sheets in a PDF. Nothing has been sent to a real printer.
+
+The order in which facets are painted, the controls, saving and links are only tested. The shading was mostly judged by eye.
 
 ## What the brief left open
 
 - **A lampshade is a ring that stands on end.** Straight, parallel pleats can't go round an upright axis and follow a curved side view unless their facets twist, which the brief rules out. So the profile is the shade's rim, and its ends are taped together.
-- **A profile has 2 to 20 points,** on a board of 240 × 180 mm, with neighbors at least 10 mm apart. A bend stays about 2° from straight, where its zigzag would be endless, and from doubling back. A dragged point goes to the nearest place that's allowed, and a point can't be removed if that would break these limits.
+- **A profile has 2 to 20 points,** on a board of 240 × 180 mm, with neighbors at least 10 mm apart. A bend stays about 2° from straight, where its zigzag would be endless, and from doubling back. A dragged point goes to the nearest allowed place within 16 mm each way of the pointer, or else stays where it is. A point can't be removed if that would break these limits.
 - **A line may cross itself.** The page then warns that the paper runs into itself, but changes nothing. That check samples the finished, uncut form, so it can miss a slight graze, or warn of paper that a leaf's outline cuts away.
 - **Paper has no thickness here.**
 
 ## The code
 
-It's all in site/src, with each file's tests beside it.
+It's all in site/src, with each file's tests beside it. The longer proofs' steps are in site/src/proofs.
 
 | | |
 |-|-|

@@ -116,6 +116,7 @@ proof fn doubles_back(half: F64, cotangent: F64, cosecant: F64) {
   require (cosecant * cosecant - 1.0 - cotangent * cotangent).abs() <= 1e-10
   claim (half * half - 1.0 - 2.0 * half * cotangent).abs() <= 1e-3
 
+  // The error is a difference of two squares, one of whose factors is tiny.
   prove (half - cotangent + cosecant).abs() <= 61.0
   prove ((half - cosecant - cotangent) * (half - cotangent + cosecant)).abs() <= 8e-4
 }
