@@ -30,7 +30,7 @@ The last change is saved in the browser, and each open tab keeps its own design.
 | Zigzags never cross. | Along every pleat line, each zigzag stays at least 2 mm from every other, and from both ends of the uncut sheet (`rows_never_cross`). | Turning those positions into the drawing. |
 | When they would, the pleats get shallower and the profile stays unchanged. | A design's sheet has that design's profile, at the depth that was asked for, or else at the last tenth of a millimeter that keeps those 2 mm (`Design.sheet`). Each span is as long as it's drawn, and each zigzag's reach follows from its turn, apart from rounding (`spans_of`). A form takes its profile from its sheet. | That the page shows this sheet, that the finished form passes within 0.1 mm of each point of the profile, and that it's as wide as was asked. |
 
-It's also proved that the spans found to be tight are just those that hold the depth back, that a drag or a nudge moves no point but its own, and that a design's sheet can be laid out without a panic. The other proofs are about calls that return, so they don't rule out a panic in making the pattern or the model. The proofs of size and joining need every coordinate to be within 7 to 20 m of the origin, depending on the step. Where that isn't proved, it's checked at run time.
+It's also proved that the spans found to be tight are just those that hold the depth back, that a drag or a nudge moves no point but its own, and that a design's sheet can be laid out without a panic. The other proofs are about calls that return, so they don't rule out a panic in making the pattern or the model. To bound the rounding, the proofs of size and joining rely on limits, such as that the side view stays within 7 m of the origin. Those that aren't proved are checked at run time.
 
 No claim covers a view or a style sheet, so two checks stand between the proofs and what you see:
 
