@@ -1,7 +1,11 @@
-import vectors { vec2 }
+import vectors { Vec3, vec2 }
+import ./design { DepthMm, Design }
+import ./model { Facet, Model }
+import ./pose { Place }
 import ./presets { Preset }
-import ./samples { profile_of }
-import ./sheet { Sheet }
+import ./profile { Profile }
+import ./samples { Sketch, profile_of }
+import ./sheet { Sheet, Width }
 import ./spans { Depth }
 
 fn clash_of(pairs: [(Int, Int)], depth: Depth) -> Corner? {
@@ -35,5 +39,97 @@ test "no preset clashes, though the lampshade's ends meet" {
   for preset in Preset.all {
     design = preset.design()
     expect first_clash(Form(design.sheet(), 1.0)) is none
+  }
+}
+
+// The tests below hold the warning up to the solid model, with all its strips.
+
+// How far inside a facet's edges a place in its plane is.
+fn inset(facet: Facet, place: Place) -> F64 {
+  distances = List.filled_by(facet.corners.size, i => {
+    (from, to) = (facet.corners[i], facet.corners[(i + 1) % facet.corners.size])
+    (to - from).normalize_or_zero().cross(place - from).dot(facet.normal)
+  })
+
+  distances.min() else -1e9
+}
+
+fn height_over(facet: Facet, place: Place) -> F64 { (place - facet.corners[0]).dot(facet.normal) }
+
+// Whether a diagonal of one facet goes through the other, half a millimeter inside both.
+fn pierces(one: Facet, other: Facet) -> Bool {
+  one.corners.any(from => one.corners.any(to => {
+    (above, below) = (height_over(other, from), -height_over(other, to))
+    if above < 0.5 or below < 0.5 { return false }
+    place = from.mix(to, above / (above + below))
+    inset(one, place) > 0.5 and inset(other, place) > 0.5
+  }))
+}
+
+// Whether a facet has paper at this place in the side view, and if so, where.
+fn paper_at(facet: Facet, spot: Corner) -> Place? {
+  if facet.corners.size < 3 { return none }
+  place = Vec3.of(spot, -height_over(facet, Vec3.of(spot, 0.0)) / facet.normal.z)
+  if inset(facet, place) > -0.01 { place } else { none }
+}
+
+// Whether two facets that aren't neighbors come together at this place in the side view.
+fn meet_at(strip: [Facet], spot: Corner) -> Bool {
+  for i, facet in strip {
+    place = paper_at(facet, spot) else continue
+    for j, other in strip {
+      if (i - j).abs() > 1
+          and inset(other, place) > -0.25
+          and height_over(other, place).abs() < 0.25 {
+        return true
+      }
+    }
+  }
+
+  false
+}
+
+fn expect_warned_rightly(design: Design) {
+  form = Form(design.sheet(), 1.0)
+  model = Model(form, design.outline, false)
+  facets = model.strips.flat_map(strip => strip.filter(facet => facet.corners.size >= 3))
+  if first_clash(form) is some(spot) {
+    expect model.strips.any(strip => meet_at(strip, spot - model.stance.center.xy()))
+  } else {
+    expect not facets.any(one => facets.any(other => pierces(one, other)))
+  }
+}
+
+// A ring whose ends come close to each other, which a Sketch's seldom do.
+type Across = Int where 40 <= it <= 200
+type Up = Int where 20 <= it <= 32
+type Tilt = Int where -1 <= it <= 1
+data Ring { start: (Across, Up), end: (Across, Up), tilts: (Tilt, Tilt), has_gable: Bool }
+
+fn Ring.profile(self) -> Profile {
+  top: List<(Int, Int)> = if @has_gable { [(120, 150)] } else { [(40, 150), (200, 150)] }
+  left: List<(Int, Int)> = [@start, (20, @start.1 + @tilts.0)]
+  right: List<(Int, Int)> = [(220, @end.1 + @tilts.1), @end]
+  profile_of(left + top + right)
+}
+
+type FewPleats = Int where 1 <= it <= 3
+
+test "any line is warned of just if its paper runs into itself" (
+  sketch: Sketch,
+  pleats: FewPleats,
+  depth_mm: DepthMm,
+  width_mm: Width,
+) {
+  expect_warned_rightly(Design { profile: sketch.profile(), pleats, depth_mm, width_mm })
+}
+
+test "a ring is warned of just if its paper runs into itself" (
+  ring: Ring,
+  pleats: FewPleats,
+  width_mm: Width,
+) {
+  for depth_mm in [1, 5, 12, 40] {
+    expect_warned_rightly(Design { profile: ring.profile(), pleats, depth_mm, width_mm })
   }
 }
