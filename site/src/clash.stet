@@ -1,40 +1,86 @@
 // Looks for a place where the folded paper would have to pass through itself.
 //
-// Every slice along the pleats lies somewhere between the side views of the first two lines. So
-// this tries a few of those slices, which finds all but the slightest grazes.
+// The strips lie side by side between parallel planes, and each is its neighbor's mirror image. So
+// it's enough to compare the facets of one strip, in pairs.
+import vectors { vec2 }
 import ./form { Form }
 import ./polygon { Corner }
-
-const slices = 16
+import ./pose { Pose }
+import ./sheet { Flat, Node, Sheet }
 
 // Paper that only meets, as the ends of a ring do, isn't a clash.
 const touch_mm = 0.2
 
-pub fn first_clash(form: Form) -> Corner? {
-  (one, other) = (form.side_view(0), form.side_view(1))
+// A facet, less what's within `touch_mm` of the sheet's ends or the strip's sides.
+data Piece { flats: List<Flat>, pose: Pose }
 
-  // Going out from the middle finds a crossing of the profile itself first, where she can see it.
-  for step in List.filled_by(slices + 1, i => i).sorted_by(i => (i - slices / 2).abs()) {
-    slice = List.filled_by(one.size, i => one[i].mix(other[i], F64(step) / F64(slices)))
-    for i in 2..slice.size - 1 {
-      for j in 0..i - 1 {
-        if crossing(slice[i], slice[i + 1], slice[j], slice[j + 1]) is some(place) { return place }
-      }
+// Returns a place in the side view.
+pub fn first_clash(form: Form) -> Corner? {
+  (sheet, line) = (form.sheet, form.sheet.pleats)
+  pieces = List.filled_by(sheet.spans.size, row => {
+    node = Node { row, line }
+    Piece {
+      flats: polygon.overlap(sheet.facet(node), inner_part(sheet, line)),
+      pose: form.pose(node),
+    }
+  })
+
+  var clashes = List<(Flat, Pose)>()
+  for i in 2..pieces.size {
+    for j in 0..i - 1 {
+      is_seam = j == 0 and i == pieces.size - 1
+      flat = meeting(pieces[i], pieces[j], is_seam) else continue
+      clashes.push((flat, pieces[j].pose))
     }
   }
 
-  none
+  // The middle of the strip follows the profile, so a clash there is one that she can see.
+  middle = (F64(line) + 0.5) * sheet.strip_mm()
+  (flat, pose) = try clashes.min_by(clash => (clash.0.x - middle).abs())
+  pose.place(flat).xy()
 }
 
-fn crossing(a: Corner, a_end: Corner, b: Corner, b_end: Corner) -> Corner? {
-  (along_a, along_b) = (a_end - a, b_end - b)
-  turn = along_a.cross(along_b)
-  if turn.abs() < 1e-9 { return none }
-  (share_of_a, share_of_b) = ((b - a).cross(along_b) / turn, (b - a).cross(along_a) / turn)
-  if not (is_inside(share_of_a, along_a) and is_inside(share_of_b, along_b)) { return none }
-  a + along_a * share_of_a
+fn inner_part(sheet: Sheet, line: Int) -> List<Flat> {
+  low = vec2(F64(line) * sheet.strip_mm(), 0.0) + touch_mm
+  high = vec2(F64(line + 1) * sheet.strip_mm(), sheet.length_mm()) - touch_mm
+  [low, vec2(high.x, low.y), high, vec2(low.x, high.y)]
 }
 
-fn is_inside(share: F64, segment: Corner) -> Bool {
-  min(share, 1.0 - share) * segment.length() > touch_mm
+// Returns the middle of the part of `other` that `one` runs into.
+fn meeting(one: Piece, other: Piece, is_seam: Bool) -> Flat? {
+  corners = one.flats.map(flat => seen_from(other.pose, one.pose, flat))
+
+  // A ring's ends may lie flat on each other. Other paper that does so could go on to leave by the
+  // far side, without any one facet crossing another.
+  lies_flat = corners.all(corner => corner.height.abs() < touch_mm)
+  if lies_flat and is_seam { return none }
+
+  level = if lies_flat { corners.map(corner => corner.over) } else { where_level(corners) }
+  shared = polygon.overlap(level, other.flats)
+  var low = try shared.first(), high = low
+  for flat in shared { (low, high) = (low.min(flat), high.max(flat)) }
+  (low + high) / 2.0
+}
+
+// A place as a facet sees it: the point of the sheet that it's over, and how far over it is in the
+// side view.
+data Sighting { over: Flat, height: F64 }
+
+fn seen_from(viewer: Pose, pose: Pose, flat: Flat) -> Sighting {
+  heading = vec2(viewer.heading.x, viewer.heading.y)
+  away = (pose.place(flat) - viewer.place(vec2(flat.x, 0.0))).xy()
+  Sighting { over: vec2(flat.x, heading.dot(away)), height: heading.cross(away) }
+}
+
+// The points where a facet's sides go from over the viewer to under it, or back.
+fn where_level(corners: [Sighting]) -> List<Flat> {
+  var found = List<Flat>()
+  for i, here in corners {
+    there = corners[(i + 1) % corners.size]
+    if (here.height < 0.0) != (there.height < 0.0) {
+      found.push(here.over.mix(there.over, here.height / (here.height - there.height)))
+    }
+  }
+
+  found
 }

@@ -35,6 +35,15 @@ test "a line clashes if it runs along itself, and then leaves on the far side" {
   expect clash_of(loop_over, 100) is not none
 }
 
+test "ends that nest, or whose ridges only touch, don't clash" {
+  for y in [20, 21, 26] {
+    expect clash_of([(160, 20), (20, 20), (40, 150), (200, 150), (220, y), (80, y)], 100) is none
+  }
+
+  ring = [(160, 20), (20, 20), (120, 150), (220, 26), (80, 26)]
+  expect clash_of(ring, 60) is none and clash_of(ring, 70) is not none
+}
+
 test "no preset clashes, though the lampshade's ends meet" {
   for preset in Preset.all {
     design = preset.design()
