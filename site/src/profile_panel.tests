@@ -103,6 +103,19 @@ test "a line that crosses itself gets a warning, and a ring where it does" {
   expect tab.count(css("#clash-note, #board .clash")) == 0
 }
 
+test "there's no warning about paper that a leaf's outline cuts away" {
+  // The hook's end reaches the raised lines of the first span. But only the leaf's tip is left
+  // there, on the middle line, which passes 15 mm over a lowered one.
+  tab = open_tab("/?design=4_20_200_rectangle_gold_lying_unlit_0-50_100-50_100-100_50-100_50-55")
+  expect tab.count(css("#clash-note, #board .clash")) == 2
+  tab.click("Cut to a leaf")
+  expect tab.count(css("#clash-note, #board .clash")) == 0
+
+  // With an odd number of pleats, the tip comes down on a raised line.
+  tab.type("Number", "3")
+  expect tab.count(css("#clash-note, #board .clash")) == 2
+}
+
 test "the note names the zigzag that would run off either end of the sheet" {
   for (points, bend) in [("0-0_0-12_90-12_90-90", 1), ("0-90_0-0_90-0_90-12", 2)] {
     tab = open_tab("/?design=3_30_99_rectangle_gold_lying_unlit_{points}")
