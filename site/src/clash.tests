@@ -1,6 +1,7 @@
 import vectors { Vec3, vec2 }
 import ./design { DepthMm, Design }
 import ./model { Facet, Model }
+import ./outline { Outline }
 import ./pose { Place }
 import ./presets { Preset }
 import ./profile { Profile }
@@ -55,10 +56,14 @@ test "no preset clashes, though the lampshade's ends meet" {
 
 // How far inside a facet's edges a place in its plane is.
 fn inset(facet: Facet, place: Place) -> F64 {
-  distances = List.filled_by(facet.corners.size, i => {
-    (from, to) = (facet.corners[i], facet.corners[(i + 1) % facet.corners.size])
-    (to - from).normalize_or_zero().cross(place - from).dot(facet.normal)
-  })
+  var distances = List<F64>()
+  for i, from in facet.corners {
+    side = facet.corners[(i + 1) % facet.corners.size] - from
+
+    // A cut through a corner can leave a side that's too short to have a direction.
+    if side.length() < 1e-6 { continue }
+    distances.push(side.cross(place - from).dot(facet.normal) / side.length())
+  }
 
   distances.min() else -1e9
 }
@@ -129,16 +134,18 @@ test "any line is warned of just if its paper runs into itself" (
   pleats: FewPleats,
   depth_mm: DepthMm,
   width_mm: Width,
+  outline: Outline,
 ) {
-  expect_warned_rightly(Design { profile: sketch.profile(), pleats, depth_mm, width_mm })
+  expect_warned_rightly(Design { profile: sketch.profile(), pleats, depth_mm, width_mm, outline })
 }
 
 test "a ring is warned of just if its paper runs into itself" (
   ring: Ring,
   pleats: FewPleats,
   width_mm: Width,
+  outline: Outline,
 ) {
   for depth_mm in [1, 5, 12, 40] {
-    expect_warned_rightly(Design { profile: ring.profile(), pleats, depth_mm, width_mm })
+    expect_warned_rightly(Design { profile: ring.profile(), pleats, depth_mm, width_mm, outline })
   }
 }
