@@ -43,7 +43,7 @@ The order in which facets are painted, the controls, saving and links are only t
 
 - **A lampshade is a ring that stands on end.** Straight, parallel pleats can't go round an upright axis and follow a curved side view unless their facets twist, which the brief rules out. So the profile is the shade's rim, and its ends are taped together.
 - **A profile has 2 to 20 points,** on a board of 240 × 180 mm, with neighbors at least 10 mm apart. A bend stays about 2° from straight, where its zigzag would be endless, and from doubling back. A dragged point goes to the nearest allowed place within 16 mm each way of the pointer, or else stays where it is. A point can't be removed if that would break these limits.
-- **A line may cross itself.** The page then warns that the paper runs into itself, but changes nothing. A ring's ends may meet or lie flat on each other, and two ridges may touch. The check is of the finished, uncut form, so it can warn of paper that a leaf's outline cuts away.
+- **A line may cross itself.** The page then warns that the paper runs into itself, but changes nothing. A ring's ends may meet or lie flat on each other, and two ridges may touch. Only the finished form is checked, and not the stages on the way to it.
 - **Paper has no thickness here.**
 
 ## The code

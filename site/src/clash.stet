@@ -1,9 +1,11 @@
 // Looks for a place where the folded paper would have to pass through itself.
 //
 // The strips lie side by side between parallel planes, and each is its neighbor's mirror image. So
-// it's enough to compare the facets of one strip, in pairs.
+// it's enough to compare the facets of one strip, in pairs. It has to be a middle one, since an
+// outline leaves the most of those.
 import vectors { vec2 }
 import ./form { Form }
+import ./outline { Outline }
 import ./polygon { Corner }
 import ./pose { Pose }
 import ./sheet { Flat, Node, Sheet }
@@ -11,18 +13,18 @@ import ./sheet { Flat, Node, Sheet }
 // Paper that only meets, as the ends of a ring do, isn't a clash.
 const touch_mm = 0.2
 
-// A facet, less what's within `touch_mm` of the sheet's ends or the strip's sides.
+// What's left of a facet, apart from what's within `touch_mm` of the sheet's ends or the strip's
+// sides.
 data Piece { flats: List<Flat>, pose: Pose }
 
 // Returns a place in the side view.
-pub fn first_clash(form: Form) -> Corner? {
+pub fn first_clash(form: Form, outline: Outline) -> Corner? {
   (sheet, line) = (form.sheet, form.sheet.pleats)
+  (inner, edge) = (inner_part(sheet, line), outline.edge(sheet))
   pieces = List.filled_by(sheet.spans.size, row => {
     node = Node { row, line }
-    Piece {
-      flats: polygon.overlap(sheet.facet(node), inner_part(sheet, line)),
-      pose: form.pose(node),
-    }
+    flats = polygon.overlap(polygon.overlap(sheet.facet(node), inner), edge)
+    Piece { flats, pose: form.pose(node) }
   })
 
   var clashes = List<(Flat, Pose)>()
@@ -48,6 +50,7 @@ fn inner_part(sheet: Sheet, line: Int) -> List<Flat> {
 
 // Returns the middle of the part of `other` that `one` runs into.
 fn meeting(one: Piece, other: Piece, is_seam: Bool) -> Flat? {
+  if one.flats.size < 3 or other.flats.size < 3 { return none }
   corners = one.flats.map(flat => seen_from(other.pose, one.pose, flat))
 
   // A ring's ends may lie flat on each other. Other paper that does so could go on to leave by the
