@@ -37,6 +37,21 @@ test "looking at a link leaves her own design saved, and Undo goes back to it" {
   expect profile_on(tab) == vault and tab.value("Number") == "11"
 }
 
+test "going back and forth between a link and her own design leaves her own saved" {
+  open_tab("/").type("Number", "11")
+  tab = open_tab(roof_link)
+  tab.click("Undo")
+  tab.click("Redo")
+  expect profile_on(tab) == roof and open_tab("/").value("Number") == "11"
+}
+
+test "Undo from a link leaves what she has since done in another tab" {
+  (own, linked) = (open_tab("/"), open_tab(roof_link))
+  own.type("Number", "11")
+  linked.click("Undo")
+  expect open_tab("/").value("Number") == "11"
+}
+
 test "a change to a linked design is kept, in place of the link" {
   tab = open_tab(roof_link)
   tab.type("Number", "5")
