@@ -4,6 +4,7 @@ import ./reading { profile_on, vault }
 with test_tabs
 
 const roof_link = "/?design=3_9_150_leaf_gold_lying_unlit_0-0_50-50_100-0"
+const vault_points = "20-30_32-84_68-128_120-146_172-128_208-84_220-30"
 const roof: List<(Int, Int)> = [(0, 0), (50, 50), (100, 0)]
 
 test "the design is still there after a reload, and so is an Undo" {
@@ -50,6 +51,34 @@ test "Undo from a link leaves what she has since done in another tab" {
   own.type("Number", "11")
   linked.click("Undo")
   expect open_tab("/").value("Number") == "11"
+}
+
+type Step = open_link | undo | redo | reload | copy_link | turn_form | work_in_other_tab
+type Steps = List<Step> where it.size <= 8
+
+test "a tab in which she only looks never touches what's saved" (steps: Steps) {
+  set_time_limit(120s)
+  own = open_tab("/")
+  var pleats = 10
+  own.type("Number", "{pleats}")
+  looking = open_tab(roof_link)
+  for step in steps {
+    match step {
+      :open_link => looking.visit(roof_link)
+      :undo => looking.press("ctrl+z")
+      :redo => looking.press("ctrl+shift+z")
+      :reload => looking.reload()
+      :copy_link => looking.click("Copy link")
+      :turn_form => looking.press_in(css("#form"), "left")
+      :work_in_other_tab => {
+        pleats += 1
+        own.type("Number", "{pleats}")
+      }
+    }
+
+    expect own.stored(:local, "design")
+      == "\"{pleats}_14_220_rectangle_coral_lying_unlit_{vault_points}\""
+  }
 }
 
 test "a change to a linked design is kept, in place of the link" {
