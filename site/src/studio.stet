@@ -17,6 +17,9 @@ pub var current = saved_design()
 // The design as it was before the gesture that's under way, if there is one.
 var settled = saved_design()
 
+// Until she has changed something here, Undo and Redo only go between a link and her saved design.
+var has_changed = false
+
 pub var history = History<Design>.new()
 
 // The point of the profile that's picked out, in the editor and on the sheet.
@@ -44,7 +47,7 @@ task open_link {
 }
 
 fn save() {
-  @saved.set(recipe.write(@settled))
+  if @has_changed { @saved.set(recipe.write(@settled)) }
 
   // The link would bring its own design back at the next reload.
   if router.query("design") is not none { router.replace("/") }
@@ -58,6 +61,7 @@ pub fn commit() {
   if @current == @settled { return }
   @history.record(@settled)
   @settled = @current
+  @has_changed = true
   save()
 }
 
