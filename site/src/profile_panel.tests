@@ -164,3 +164,20 @@ test "the keys do nothing in the middle of a drag, so Escape still takes all of 
   tab.press("escape")
   expect profile_on(tab) == vault and tab.is_disabled("Undo")
 }
+
+test "after Escape or Undo takes back a bend, the point that Delete would remove is picked out" {
+  tab = open_tab("/")
+  pull(tab, (26, 57), (60, 50))
+  if each(true, false) {
+    tab.press("escape")
+    tab.pointer_up()
+  } else {
+    tab.pointer_up()
+    tab.press("ctrl+z")
+  }
+
+  expect profile_on(tab) == vault
+  expect tab.texts(css(".knob.selected")) == ["1"] and tab.is_enabled("Remove point")
+  tab.press("delete")
+  expect profile_on(tab) == vault[..1] + vault[2..]
+}
