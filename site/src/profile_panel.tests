@@ -181,3 +181,32 @@ test "after Escape or Undo takes back a bend, the point that Delete would remove
   tab.press("delete")
   expect profile_on(tab) == vault[..1] + vault[2..]
 }
+
+type Step = focus(u8) | add_bend | nudge | delete | undo | redo | start_over
+type Steps = List<Step> where it.size <= 8
+
+test "whatever she has done, the keys change only the point that's picked out" (steps: Steps) {
+  set_time_limit(120s)
+  tab = open_tab("/")
+  for step in steps + [:nudge, :delete] {
+    before = profile_on(tab)
+    picked = tab.count(css(".knob.selected")) == 1
+    id = if picked { tab.attribute(css(".knob.selected"), "id") } else { none }
+    match step {
+      :focus(n) => tab.focus(css("#point-{Int(n) % before.size}"))
+      :add_bend => if tab.count(css("[aria-label='Add a bend in span 1']")) == 1 {
+        tab.press_in("Add a bend in span 1", "enter")
+      }
+      :nudge => tab.press("up")
+      :delete => tab.press("delete")
+      :undo => tab.press("ctrl+z")
+      :redo => tab.press("ctrl+shift+z")
+      :start_over => tab.click("Ripple")
+    }
+
+    if step is :nudge | :delete {
+      after = profile_on(tab)
+      for i, point in before { expect after.has(point) or id == "point-{i}" }
+    }
+  }
+}
