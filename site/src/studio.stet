@@ -67,7 +67,9 @@ pub fn commit() {
 
 pub fn cancel() {
   @current = @settled
-  @selected = none
+
+  // The point with this number keeps the focus, so it stays picked out for as long as there is one.
+  if @selected is some(index) and index >= @current.profile.points.size { @selected = none }
 }
 
 pub fn change(take design: Design) {
