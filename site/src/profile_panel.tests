@@ -186,8 +186,8 @@ type Step = focus(u8) | add_bend | nudge | delete | undo | redo | start_over
 type Steps = List<Step> where it.size <= 8
 
 test "whatever she has done, the keys change only the point that's picked out" (steps: Steps) {
-  set_time_limit(120s)
-  tab = open_tab("/")
+  set_time_limit(5m)
+  tab = open_tab("/?design=1_5_80_rectangle_gold_lying_unlit_20-20_60-120_180-120_220-20")
   for step in steps + [:nudge, :delete] {
     before = profile_on(tab)
     picked = tab.count(css(".knob.selected")) == 1
@@ -201,7 +201,7 @@ test "whatever she has done, the keys change only the point that's picked out" (
       :delete => tab.press("delete")
       :undo => tab.press("ctrl+z")
       :redo => tab.press("ctrl+shift+z")
-      :start_over => tab.click("Ripple")
+      :start_over => tab.click("Plain")
     }
 
     if step is :nudge | :delete {

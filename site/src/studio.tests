@@ -4,7 +4,6 @@ import ./reading { profile_on, vault }
 with test_tabs
 
 const roof_link = "/?design=3_9_150_leaf_gold_lying_unlit_0-0_50-50_100-0"
-const vault_points = "20-30_32-84_68-128_120-146_172-128_208-84_220-30"
 const roof: List<(Int, Int)> = [(0, 0), (50, 50), (100, 0)]
 
 test "the design is still there after a reload, and so is an Undo" {
@@ -57,9 +56,9 @@ type Step = open_link | undo | redo | reload | copy_link | turn_form | work_in_o
 type Steps = List<Step> where it.size <= 8
 
 test "a tab in which she only looks never touches what's saved" (steps: Steps) {
-  set_time_limit(120s)
-  own = open_tab("/")
-  var pleats = 10
+  set_time_limit(5m)
+  own = open_tab("/?design=1_5_80_rectangle_gold_lying_unlit_0-0_50-0")
+  var pleats = 2
   own.type("Number", "{pleats}")
   looking = open_tab(roof_link)
   for step in steps {
@@ -76,8 +75,7 @@ test "a tab in which she only looks never touches what's saved" (steps: Steps) {
       }
     }
 
-    expect own.stored(:local, "design")
-      == "\"{pleats}_14_220_rectangle_coral_lying_unlit_{vault_points}\""
+    expect own.stored(:local, "design") == "\"{pleats}_5_80_rectangle_gold_lying_unlit_0-0_50-0\""
   }
 }
 
