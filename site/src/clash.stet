@@ -18,7 +18,7 @@ const touch_mm = 0.2
 data Piece { flats: List<Flat>, pose: Pose }
 
 // Returns a place in the side view.
-pub fn first_clash(form: Form, outline: Outline) -> Corner? {
+pub fn find_clash(form: Form, outline: Outline) -> Corner? {
   (sheet, line) = (form.sheet, form.sheet.pleats)
   (inner, edge) = (inner_part(sheet, line), outline.edge(sheet))
   pieces = List.filled_by(sheet.spans.size, row => {

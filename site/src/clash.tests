@@ -10,7 +10,7 @@ import ./sheet { Sheet, Width }
 import ./spans { Depth }
 
 fn clash_of(pairs: [(Int, Int)], depth: Depth) -> Corner? {
-  first_clash(Form(Sheet(profile_of(pairs), 3, depth, 100), 1.0), :rectangle)
+  find_clash(Form(Sheet(profile_of(pairs), 3, depth, 100), 1.0), :rectangle)
 }
 
 test "a loop clashes where it crosses" {
@@ -48,7 +48,7 @@ test "ends that nest, or whose ridges only touch, don't clash" {
 test "no preset clashes, though the lampshade's ends meet" {
   for preset in Preset.all {
     design = preset.design()
-    expect first_clash(Form(design.sheet(), 1.0), design.outline) is none
+    expect find_clash(Form(design.sheet(), 1.0), design.outline) is none
   }
 }
 
@@ -107,7 +107,7 @@ fn expect_warned_rightly(design: Design) {
   form = Form(design.sheet(), 1.0)
   model = Model(form, design.outline, false)
   facets = model.strips.flat_map(strip => strip.filter(facet => facet.corners.size >= 3))
-  if first_clash(form, design.outline) is some(spot) {
+  if find_clash(form, design.outline) is some(spot) {
     expect model.strips.any(strip => meet_at(strip, spot - model.stance.center.xy()))
   } else {
     expect not facets.any(one => facets.any(other => pierces(one, other)))

@@ -3,7 +3,7 @@ import router
 import storage
 import extra/undo { History }
 import widgets/toasts
-import ./clash { first_clash }
+import ./clash { find_clash }
 import ./design { Design }
 import ./form { Form }
 import ./pattern { Pattern }
@@ -28,7 +28,7 @@ pub var selected: Int? = none
 pub live sheet = @current.sheet()
 pub live pattern = Pattern(@sheet, @current.outline)
 pub live finished_form = Form(@sheet, 1.0)
-pub live clash = first_clash(@finished_form, @current.outline)
+pub live clash = find_clash(@finished_form, @current.outline)
 pub live tightest_spans = @current.tightest_spans()
 
 fn saved_design() -> Design { recipe.read(@saved.value) else Preset.vault.design() }
