@@ -9,6 +9,15 @@ It's written in Stet, whose pages are experimental. It has been tried only in Ch
     stet test --scripts   # also checks the built page's pixels, with Python 3
     stet prove            # proves the claims
 
+## Questions for the owner
+
+The brief doesn't settle these, so the page does as each says until you decide.
+
+1. **Should more than one design be kept?** Only the last change is saved, and Undo doesn't outlast a reload. So a design is gone for good if she picks a preset, or even a paper color on a friend's link, and then reloads. A tab that reloads also gets whatever another tab saved last. Saving the Undo steps, or a list of recent designs, would prevent that.
+2. **Should zigzags be 2 mm apart in every direction?** They're kept that far apart along the pleats. Two gentle, opposite bends give steep zigzags that can be much closer side by side, and print as one line. In `?design=20_40_40_rectangle_coral_lying_unlit_0-90_115-94_125-94_240-98` they're 0.18 mm apart. Measuring straight across would make many designs' pleats shallower, including saved ones.
+3. **Should the page warn when a ring's ends can't be taped together?** They match only if the ring has an even number of bends, and closes in the middle of a straight side. Add one bend to the lampshade, and each ridge ends 10 mm from the line that it should join, with no warning.
+4. **Should a link that's cut short be refused?** If the cut falls among its points, it can open as another design with no warning. A check at the end of new links would catch that.
+
 ## Using it
 
 - **Profile.** Pick a design at the top, then drag a point, or pull a + to add a bend. The arrow keys move a point by 1 mm, or 10 with Shift. Delete removes it, Escape takes back a drag, and Ctrl+Z undoes.
@@ -16,34 +25,34 @@ It's written in Stet, whose pages are experimental. It has been tried only in Ch
 - **Form.** Drag to turn it, or press Fold it to watch the sheet fold. It can stand on end, with a light inside.
 - **Sheet.** Ridges are solid red and valleys are dashed blue. Cut it to a rectangle or a leaf. Print it on one page or at full size on several, or save it as an SVG.
 
-The last change is saved in the browser, and each open tab keeps its own design. Copy link puts the whole design in an address. Opening a link doesn't replace what you've saved until you change something.
+The last change is saved in the browser, and each open tab keeps its own design until it's reloaded. Copy link puts the whole design in an address. Opening a link doesn't replace what you've saved until you change something.
 
 ## The rules that it keeps
 
 | Rule | Proved, for every design | Only tested |
 |-|-|-|
-| At each interior meeting point, ridges and valleys differ by exactly two. | Four creases meet at every interior point, three of one kind and one of the other (`creases_of`). That's still so of the pattern's marks, at every such point that's strictly inside the cut edge (`Pattern.new`). | That each crease is marked the way that it folds in the model. |
+| At each interior meeting point, ridges and valleys differ by exactly two. | Four creases meet at every interior point, three of one kind and one of the other (`creases_of`). That's still so of the pattern's marks, at every such point that's strictly inside the cut edge (`Pattern.new`). | That each crease is marked the way that it folds in the model, and that there are as many pleats as were asked for. |
 | Every crease is in the pattern. | There's one crease wherever two facets share a side, and none elsewhere (`creases_of`). An uncut sheet marks each from end to end (`Pattern.new`). | Where the leaf's edge cuts a crease, and that one which only passes through the leaf is marked. |
 | Ridges and valleys are marked differently, and the sheet prints. | The one-page scale is the largest whole percentage, up to 100, that fits the printed area (`fitting_percent`). | All the rest: that the screen, the printout and the file have the pattern's lines, their colors and dashes, and that the pages join and fit A4 and US Letter. |
-| Facets keep their size between the sheet and the model. | The model has every facet of the sheet (`Model.new`). Each side and diagonal is as long as on the sheet, to within 0.001 mm² in its square, at every stage of folding (`Facet`). | What the leaf's edge leaves of a facet, and that the picture shows the model. |
+| Facets keep their size between the sheet and the model. | The model has a piece for every facet of the sheet (`Model.new`). Each side and diagonal is as long as on the sheet, to within 0.001 mm² in its square, at every stage of folding (`Facet`). | That each piece is all the paper that its facet has, cut or uncut, and that the picture shows the model. |
 | The paper doesn't tear. | All the facets that have a corner at a meeting point put it in the same place, to within 0.001 mm along each axis, at every stage of folding (`stays_joined`, `has_no_tears`). | That a leaf's facets add up to its outline. The claim leaves out the new corners that the cut makes. |
-| Zigzags never cross. | Along every pleat line, each zigzag stays at least 2 mm from every other, and from both ends of the uncut sheet (`rows_never_cross`). | Turning those positions into the drawing. |
+| Zigzags never cross. | Along every pleat line, each zigzag stays at least 2 mm from every other, and from both ends of the uncut sheet (`rows_never_cross`). | Turning those positions into the drawing. Nothing limits how close they come side by side (question 2). |
 | When they would, the pleats get shallower and the profile stays unchanged. | A design's sheet has that design's profile, at the depth that was asked for, or else at the last tenth of a millimeter that keeps those 2 mm (`Design.sheet`). Each span is as long as it's drawn, and each zigzag's reach follows from its turn, apart from rounding (`spans_of`). A form takes its profile from its sheet. | That the page shows this sheet, that the finished form passes within 0.1 mm of each point of the profile, and that it's as wide as was asked. |
 
-It's also proved that the spans found to be tight are just those that hold the depth back, that a drag or a nudge moves no point but its own, and that a design's sheet can be laid out without a panic. The other proofs are about calls that return, so they don't rule out a panic in making the pattern or the model. To bound the rounding, the proofs of size and joining rely on limits, such as that the side view stays within 7 m of the origin. Those that aren't proved are checked at run time.
+It's also proved that the spans found to be tight are just those that hold the depth back, that a drag or a nudge moves no point but its own, and that measuring a profile and choosing its depth can't panic. Which point a drag takes, and where it goes, are only tested. The other proofs are about calls that return, so they don't rule out a panic in placing the creases or making the model. To bound the rounding, the proofs of size and joining rely on limits, such as that the side view stays within 7 m of the origin. Those that aren't proved are checked at run time.
 
 No claim covers a view or a style sheet, so two checks stand between the proofs and what you see:
 
 - **A plain model** (site/src/plain.tests) shares no code with the page. For generated designs and those at the limits, the depth, every crease and every facet that the page draws have to match it. It covers the uncut, finished form from one camera.
 - **test/ink.py** reads the built page's pixels for one design, on a light and a dark screen and with the print styles. It also counts the sheets in a PDF. Nothing has been sent to a real printer.
 
-The order in which facets are painted, the controls, saving and links are only tested. The shading was mostly judged by eye.
+The warning that paper runs into itself, the order in which facets are painted, the controls, saving and links are only tested. The shading was mostly judged by eye.
 
 ## What the brief left open
 
 - **A lampshade is a ring that stands on end.** Straight, parallel pleats can't go round an upright axis and follow a curved side view unless their facets twist, which the brief rules out. So the profile is the shade's rim, and its ends are taped together.
 - **A profile has 2 to 20 points,** on a board of 240 × 180 mm, with neighbors at least 10 mm apart. A bend stays about 2° from straight, where its zigzag would be endless, and from doubling back. A dragged point goes to the nearest allowed place within 16 mm each way of the pointer, or else stays where it is. A point can't be removed if that would break these limits.
-- **A line may cross itself.** The page then warns that the paper runs into itself, but changes nothing. A ring's ends may meet or lie flat on each other, and two ridges may touch. Only the finished form is checked, and not the stages on the way to it.
+- **A line may cross itself.** The page then warns that the paper runs into itself, but changes nothing. A ring's ends may meet or lie flat on each other, and two ridges may touch. Other paper that lies flat on paper is warned of too. Only the finished form is checked, and not the stages on the way to it.
 - **Paper has no thickness here.**
 
 ## The code
