@@ -52,3 +52,10 @@ pub fn pull(tab: BrowserTab, from: (Int, Int), to: (Int, Int)) {
   tab.pointer_down()
   point_on_board(tab, to.0, to.1)
 }
+
+// What each entry of "Earlier designs" says, from the head of the list down.
+pub fn earlier_on(tab: BrowserTab) -> List<Text> { tab.texts(css("#earlier li")) }
+
+pub fn pick_earlier(tab: BrowserTab, index: Int) {
+  tab.click(css("#earlier li:nth-child({index + 1}) button"))
+}

@@ -1,5 +1,5 @@
 import test_tabs { css, open_tab }
-import ./reading { profile_on, vault }
+import ./reading { earlier_on, pick_earlier, profile_on, vault }
 
 with test_tabs
 
@@ -109,4 +109,31 @@ test "the page works when what's saved is damaged, or there's no room to save" {
   tab.set_storage_full(true)
   tab.click("Plain")
   expect profile_on(tab).size == 2
+}
+
+test "her design outlasts a look at every preset, and a reload" {
+  tab = open_tab("/")
+  tab.type("Number", "11")
+  expect not tab.is_visible("Earlier designs")
+  for preset in Preset.all { tab.click(preset.label) }
+  tab.reload()
+  expect tab.is_visible("Earlier designs") and earlier_on(tab) == ["11 pleats Coral"]
+  pick_earlier(tab, 0)
+  expect profile_on(tab) == vault and tab.value("Number") == "11"
+  expect earlier_on(tab) == ["11 pleats Coral"]
+  tab.click("Undo")
+  expect profile_on(tab) == [(20, 90), (220, 90)] and tab.is_disabled("Undo")
+}
+
+test "her design outlasts a change to a link, and a change in an older tab" {
+  first = open_tab("/")
+  first.type("Number", "11")
+  second = open_tab(roof_link)
+  expect not second.is_visible("Earlier designs")
+  second.click("Moss paper")
+  expect earlier_on(second) == ["11 pleats Coral"]
+  first.type("Number", "12")
+  first.reload()
+  expect profile_on(first) == vault and first.value("Number") == "12"
+  expect earlier_on(first) == ["3 pleats Moss", "11 pleats Coral"]
 }
