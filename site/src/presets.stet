@@ -41,6 +41,8 @@ pub fn Preset.design(self) -> Design {
   }
 }
 
+pub fn is_preset(design: Design) -> Bool { Preset.all.any(preset => preset.design() == design) }
+
 fn corners(preset: Preset) -> List<(Int, Int)> {
   match preset {
     :vault => [(20, 30), (32, 84), (68, 128), (120, 146), (172, 128), (208, 84), (220, 30)]
