@@ -13,10 +13,9 @@ It's written in Stet, whose pages are experimental. It has been tried only in Ch
 
 The brief doesn't settle these, so the page does as each says until you decide.
 
-1. **Should more than one design be kept?** Only the last change is saved, and Undo doesn't outlast a reload. So a design is gone for good if she picks a preset, or even a paper color on a friend's link, and then reloads. A tab that reloads also gets whatever another tab saved last. Saving the Undo steps, or a list of recent designs, would prevent that.
-2. **Should zigzags be 2 mm apart in every direction?** They're kept that far apart along the pleats. Two gentle, opposite bends give steep zigzags that can be much closer side by side, and print as one line. In `?design=20_40_40_rectangle_coral_lying_unlit_0-90_115-94_125-94_240-98` they're 0.18 mm apart. Measuring straight across would make many designs' pleats shallower, including saved ones.
-3. **Should the page warn when a ring's ends can't be taped together?** They match only if the ring has an even number of bends, and closes in the middle of a straight side. Add one bend to the lampshade, and each ridge ends 10 mm from the line that it should join, with no warning.
-4. **Should a link that's cut short be refused?** If the cut falls among its points, it can open as another design with no warning. A check at the end of new links would catch that.
+1. **Should zigzags be 2 mm apart in every direction?** They're kept that far apart along the pleats. Two gentle, opposite bends give steep zigzags that can be much closer side by side, and print as one line. In `?design=20_40_40_rectangle_coral_lying_unlit_0-90_115-94_125-94_240-98` they're 0.18 mm apart. Measuring straight across would make many designs' pleats shallower, including saved ones.
+2. **Should the page warn when a ring's ends can't be taped together?** They match only if the ring has an even number of bends, and closes in the middle of a straight side. Add one bend to the lampshade, and each ridge ends 10 mm from the line that it should join, with no warning.
+3. **Should a link that's cut short be refused?** If the cut falls among its points, it can open as another design with no warning. A check at the end of new links would catch that.
 
 ## Using it
 
@@ -27,6 +26,16 @@ The brief doesn't settle these, so the page does as each says until you decide.
 
 The last change is saved in the browser, and each open tab keeps its own design until it's reloaded. Copy link puts the whole design in an address. Opening a link doesn't replace what you've saved until you change something.
 
+### Earlier designs
+
+A preset, a link or another tab never costs you a saved design of your own, until ten newer ones are listed.
+
+- The saved design goes to the head of "Earlier designs" just before it's replaced by a preset, a design from the list, a link that you've changed, or a change, Undo or Redo in a tab that didn't have it. Nothing else adds to the list, so ordinary editing doesn't fill it.
+- A design that's exactly a preset is never listed. One that's already listed moves to the head. The newest ten are kept, and all tabs share them.
+- Picking an entry opens the whole design, as one step for Undo. The entry stays, unless it's the tenth and the design that it replaces pushes it off.
+- A damaged entry is skipped, and an empty list isn't shown.
+- If the browser has no room to list the saved design, the page says that it couldn't save, and leaves that design saved.
+
 ## The rules that it keeps
 
 | Rule | Proved, for every design | Only tested |
@@ -36,8 +45,9 @@ The last change is saved in the browser, and each open tab keeps its own design 
 | Ridges and valleys are marked differently, and the sheet prints. | The one-page scale is the largest whole percentage, up to 100, that fits the printed area (`fitting_percent`). | All the rest: that the screen, the printout and the file have the pattern's lines, their colors and dashes, and that the pages join and fit A4 and US Letter. |
 | Facets keep their size between the sheet and the model. | The model has a piece for every facet of the sheet (`Model.new`). Each side and diagonal is as long as on the sheet, to within 0.001 mm² in its square, at every stage of folding (`Facet`). | That each piece is all the paper that its facet has, cut or uncut, and that the picture shows the model. |
 | The paper doesn't tear. | All the facets that have a corner at a meeting point put it in the same place, to within 0.001 mm along each axis, at every stage of folding (`stays_joined`, `has_no_tears`). | That a leaf's facets add up to its outline. The claim leaves out the new corners that the cut makes. |
-| Zigzags never cross. | Along every pleat line, each zigzag stays at least 2 mm from every other, and from both ends of the uncut sheet (`rows_never_cross`). | Turning those positions into the drawing. Nothing limits how close they come side by side (question 2). |
+| Zigzags never cross. | Along every pleat line, each zigzag stays at least 2 mm from every other, and from both ends of the uncut sheet (`rows_never_cross`). | Turning those positions into the drawing. Nothing limits how close they come side by side (question 1). |
 | When they would, the pleats get shallower and the profile stays unchanged. | A design's sheet has that design's profile, at the depth that was asked for, or else at the last tenth of a millimeter that keeps those 2 mm (`Design.sheet`). Each span is as long as it's drawn, and each zigzag's reach follows from its turn, apart from rounding (`spans_of`). A form takes its profile from its sheet. | That the page shows this sheet, that the finished form passes within 0.1 mm of each point of the profile, and that it's as wide as was asked. |
+| Earlier designs are kept until ten are newer. | The list has at most ten designs, with no preset and no repeat (`Earlier`). Adding one puts it first and keeps the others in order, and drops only the tenth, for a design that wasn't listed (`Earlier.add`). | When a design is added, and that the list is stored, shared between tabs and shown. A browser has no lock on its storage, so two tabs that save within a few milliseconds could lose an entry. |
 
 It's also proved that the spans found to be tight are just those that hold the depth back, that a drag or a nudge moves no point but its own, and that measuring a profile and choosing its depth can't panic. Which point a drag takes, and where it goes, are only tested. The other proofs are about calls that return, so they don't rule out a panic in placing the creases or making the model. To bound the rounding, the proofs of size and joining rely on limits, such as that the side view stays within 7 m of the origin. Those that aren't proved are checked at run time.
 
@@ -63,9 +73,9 @@ It's all in site/src, with each file's tests beside it. The longer proofs' steps
 |-|-|
 | The rules, from line to creases | profile, editing, spans, sheet, creases, outline, pattern |
 | Folding and drawing in space | pose, form, clash, model, camera, layers, shading, scene |
-| Designs, and what leaves the page | design, display, presets, recipe, paging, svg_file |
+| Designs, and what leaves the page | design, display, presets, recipe, earlier, paging, svg_file |
 | Geometry that they share | polygon, paths |
 | State | studio, board |
 | Views | app, toolbar, printing, and the four panels |
 
-It uses Stet's look, icons, dialog, toasts, shortcuts, undo, gestures and zoomable. The zoomable part shows the sheet but not the form, where a drag has to turn the camera and not pan a picture.
+It uses Stet's look, icons, dialog, toasts, shortcuts, undo, gestures and zoomable. The zoomable part shows the sheet but not the form, where a drag has to turn the camera and not pan a picture. The earlier designs are a row of buttons and not one of Stet's menus, so that she sees her design arrive there.

@@ -5,7 +5,7 @@ import ./pleats_panel { PleatsPanel }
 import ./printing { Printout }
 import ./profile_panel { ProfilePanel }
 import ./sheet_panel { SheetPanel }
-import ./toolbar { Actions, Presets }
+import ./toolbar { Actions, EarlierDesigns, Presets }
 
 view Page() {
   var listener = shortcuts.Listener()
@@ -20,6 +20,7 @@ view Page() {
         <Presets/>
         <Actions/>
       </header>
+      <EarlierDesigns/>
       <main class="bench">
         <ProfilePanel/>
         <PleatsPanel/>

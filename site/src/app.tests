@@ -4,7 +4,7 @@ import ./design { DepthMm }
 import ./plain { Plain }
 import ./polygon { Corner }
 import ./profile { Profile }
-import ./reading { extent, facets_on, path_at, profile_on }
+import ./reading { earlier_on, extent, facets_on, path_at, profile_on }
 import ./samples { Sketch, extreme_profiles, profile_of }
 import ./sheet { Width }
 
@@ -59,6 +59,21 @@ test "the page fits a phone, and shows the form beside the sheet on a laptop" {
   (form, sheet) = (tab.bounding_box(css("#form")), tab.bounding_box(css("#pattern")))
   expect form.x + form.width < sheet.x
     and (form.y + form.height / 2.0).is_near(sheet.y + sheet.height / 2.0, 1.0)
+  expect form.y + form.height < 720.0
+}
+
+test "a full list of earlier designs fits a phone, and leaves the form in view on a laptop" {
+  tab = open_tab("/")
+  for pleats in 10..=20 {
+    tab.type("Number", "{pleats}")
+    tab.click("Plain")
+  }
+
+  expect earlier_on(tab).size == 10
+  tab.resize(360, 740)
+  expect not tab.overflows_horizontally(css("html"))
+  tab.resize(1280, 720)
+  form = tab.bounding_box(css("#form"))
   expect form.y + form.height < 720.0
 }
 

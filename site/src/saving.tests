@@ -1,5 +1,5 @@
 // Holds "Earlier designs" up to its rules, while she works in two tabs.
-import test_tabs { BrowserTab, open_tab }
+import test_tabs { BrowserTab, browser_only, css, open_tab }
 import ./reading { earlier_on, pick_earlier }
 
 with test_tabs
@@ -73,4 +73,99 @@ fn expect_listed_by_the_rules(steps: [(Bool, Step)]) {
 test "the saved design is listed whenever anything but editing it replaces it" (steps: Steps) {
   set_time_limit(5m)
   expect_listed_by_the_rules(steps)
+}
+
+test "a change to a link lists the saved design, even if the link is to that design" {
+  expect_listed_by_the_rules([(false, :set(4)), (false, :open_link(4)), (false, :set(5))])
+}
+
+test "Undo and Redo list the saved design only in a tab that didn't have it" {
+  expect_listed_by_the_rules([
+    (false, :set(4)), (false, :undo), (false, :redo), (true, :set(5)), (false, :undo),
+    (true, :set(6)), (false, :redo),
+  ])
+}
+
+test "a change after Undo has left a link is ordinary editing" {
+  expect_listed_by_the_rules([(false, :open_link(4)), (false, :undo), (false, :set(5))])
+}
+
+// Its list has 18 pleats down to 9, and it shows the Plain preset.
+fn tab_with_full_list() -> BrowserTab {
+  tab = open_tab("/")
+  for pleats in 8..=18 {
+    tab.click("Plain")
+    tab.type("Number", "{pleats}")
+  }
+
+  tab.click("Plain")
+  tab
+}
+
+test "the newest ten are kept, and one that's replaced again moves to the head" {
+  set_time_limit(120s)
+  tab = open_tab("/")
+  for pleats in 8..=18 {
+    tab.click("Vault")
+    tab.type("Number", "{pleats}")
+  }
+
+  tab.click("Plain")
+  expect listed(tab) == [18, 17, 16, 15, 14, 13, 12, 11, 10, 9]
+  pick_earlier(tab, 6)
+  expect shown(tab) == 12 and listed(tab) == [18, 17, 16, 15, 14, 13, 12, 11, 10, 9]
+  tab.click("Plain")
+  expect listed(tab) == [12, 18, 17, 16, 15, 14, 13, 11, 10, 9]
+}
+
+test "the last of ten opens, though the design that it replaces pushes it off the list" {
+  tab = tab_with_full_list()
+  tab.type("Number", "3")
+  tab.press_in("9 pleats Coral", "enter")
+  expect shown(tab) == 9 and saved(tab) == 9
+  expect listed(tab) == [3, 18, 17, 16, 15, 14, 13, 12, 11, 10]
+  expect tab.is_focused(css("#earlier"))
+}
+
+test "a tab that hasn't heard from another still keeps that tab's design and entries" {
+  other = open_tab("/?design={recipe_for(1)}", browser: "other")
+  other.type("Number", "2")
+  other.click("Plain")
+  other.type("Number", "3")
+
+  tab = open_tab("/")
+  for key in ["design", "earlier"] {
+    tab.store(:local, key, other.stored(:local, key), is_heard: false)
+  }
+
+  tab.click("Moss paper")
+  tab.reload()
+  expect listed(tab) == [3, 2]
+}
+
+test "a damaged entry is skipped, and the rest still show and are kept" {
+  tab = tab_with_full_list()
+  whole = tab.stored(:local, "earlier") else panic("nothing is listed")
+  tab.store(:local, "earlier", whole.replace("17_14_", "1\"]\{_").replace("10_14_", "10_99_"))
+  tab.reload()
+  expect listed(tab) == [18, 16, 15, 14, 13, 12, 11, 9]
+  tab.type("Number", "3")
+  tab.click("Plain")
+  expect listed(tab) == [3, 18, 16, 15, 14, 13, 12, 11, 9]
+}
+
+test "with room to save a design but not to list the last, the last stays saved" {
+  browser_only()
+  tab = open_tab("/")
+  tab.type("Number", "11")
+
+  // Chromium stores this many characters for a site.
+  used = "design".size + (tab.stored(:local, "design") else "").size
+  tab.store(:local, "filler", "x".repeat(5 * 1024 * 1024 - used - 20))
+  tab.click("Plain")
+  expect saved(tab) == 11 and tab.is_visible("Your changes couldn't be saved on this device.")
+  tab.store(:local, "filler", none)
+  tab.type("Number", "3")
+  tab.reload()
+  expect shown(tab) == 3 and listed(tab) == [11]
 }

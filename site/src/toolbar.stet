@@ -6,11 +6,13 @@ import vectors { vec2 }
 import widgets/shortcuts { Command }
 import widgets/toasts
 import ./board
+import ./design { Design }
 import ./form_panel
 import ./paths
 import ./presets { Preset }
 import ./profile { Profile, board_height, board_width }
 import ./recipe
+import ./shading
 import ./studio
 
 pub type Action = undo | redo
@@ -63,9 +65,13 @@ pub view Actions() {
   </div>
 }
 
-fn start_from(preset: Preset) {
+fn open(design: Design) {
   board.abandon()
-  studio.open(preset.design())
+  studio.open(design)
+}
+
+fn start_from(preset: Preset) {
+  open(preset.design())
   form_panel.look_from(preset.camera)
 }
 
@@ -83,6 +89,37 @@ pub view Presets() {
       </button>
     }
   </div>
+}
+
+fn reopen(design: Design) {
+  open(design)
+
+  // The design that it replaces can push the last of ten off the list, along with the focus.
+  if not studio.earlier_designs.has(design) { Window.focus("earlier") }
+}
+
+pub view EarlierDesigns() {
+  if not studio.earlier_designs.is_empty() {
+    <section id="earlier" tabindex="-1" aria-labelledby="earlier-title">
+      <h2 id="earlier-title">"Earlier designs"</h2>
+      <ul>
+        for design in studio.earlier_designs key recipe.write(design) {
+          color = shading.sunlit(design.display.paper)
+          <li>
+            <button class="ghost" on.click={reopen(design)}>
+              <span class="swatch" style.background-color="rgb({color.x} {color.y} {color.z})">
+                <Thumbnail profile={design.profile}/>
+              </span>
+              <span>
+                "{design.pleats.with_noun("pleat", "pleats")} "
+                <small class="muted">{design.display.paper.label}</small>
+              </span>
+            </button>
+          </li>
+        }
+      </ul>
+    </section>
+  }
 }
 
 view Thumbnail(profile: Profile) {

@@ -1,5 +1,5 @@
 import test_tabs { css, open_tab }
-import ./reading { point_on_board, profile_on, pull, vault }
+import ./reading { earlier_on, point_on_board, profile_on, pull, vault }
 
 with test_tabs
 
@@ -45,4 +45,16 @@ test "a whole drag is one step, and Undo in the middle of one takes back only th
   expect profile_on(tab) == [(40, 10)] + vault[1..]
   tab.click("Undo")
   expect profile_on(tab) == vault and tab.is_disabled("Undo")
+}
+
+test "an earlier design shows its profile, paper and pleats, and the keys open all of it" {
+  own = "1_9_150_leaf_indigo_standing_lit_0-0_50-50_100-0"
+  tab = open_tab("/?design={own.replace("indigo", "gold")}")
+  tab.click("Indigo paper")
+  tab.click("Plain")
+  expect earlier_on(tab) == ["1 pleat Indigo"]
+  expect tab.attribute(css("#earlier path"), "d") == "M0,0 50,-50 100,0"
+  expect tab.attribute(css("#earlier .swatch"), "style") == tab.attribute("Indigo paper", "style")
+  tab.press_in("1 pleat Indigo", each("enter", "space"))
+  expect tab.stored(:local, "design") == "\"{own}\"" and tab.is_focused("1 pleat Indigo")
 }
