@@ -5,6 +5,7 @@ with test_tabs
 
 const roof_link = "/?design=3_9_150_leaf_gold_lying_unlit_0-0_50-50_100-0"
 const roof: List<(Int, Int)> = [(0, 0), (50, 50), (100, 0)]
+const damaged = "That link is damaged, so its design can't be shown."
 
 test "the design is still there after a reload, and so is an Undo" {
   tab = open_tab("/")
@@ -98,7 +99,7 @@ test "two tabs each keep their own design, and the last change is saved" {
 test "a damaged link is reported" {
   tab = open_tab("/?design=3_9_150_leaf")
   expect profile_on(tab) == vault
-  expect tab.is_visible("That link is damaged, so its design can't be shown.")
+  expect tab.is_visible(damaged)
 }
 
 test "the page works when what's saved is damaged, or there's no room to save" {
@@ -136,4 +137,31 @@ test "her design outlasts a change to a link, and a change in an older tab" {
   first.reload()
   expect profile_on(first) == vault and first.value("Number") == "12"
   expect earlier_on(first) == ["3 pleats Moss", "11 pleats Coral"]
+}
+
+test "a copied link opens whole, and is refused wherever it's cut" {
+  set_time_limit(5m)
+  tab = open_tab("/")
+  tab.type("Number", "11")
+  tab.click("Copy link")
+  text = (tab.copied() else "").cut_text("?design=").1 else panic("no link was copied")
+  friend = open_tab("/?design={text}", browser: "friend")
+  expect profile_on(friend) == vault and friend.value("Number") == "11"
+  expect not friend.is_visible(damaged)
+
+  friend.visit(roof_link)
+  friend.type("Number", "1")
+  own = friend.stored(:local, "design")
+  for size in reverse 0..text.size {
+    friend.visit("/?design={text.first_bytes(size)}")
+    expect friend.is_visible(damaged) and profile_on(friend) == roof
+    expect friend.stored(:local, "design") == own and earlier_on(friend).is_empty()
+  }
+}
+
+test "a link from before links had a check still opens" {
+  open_tab("/").click("Plain")
+  points = "20-30_32-84_68-128_120-146_172-128_208-84_220-30"
+  tab = open_tab("/?design=7_14_220_rectangle_coral_lying_unlit_{points}")
+  expect profile_on(tab) == vault and not tab.is_visible(damaged)
 }
