@@ -7,6 +7,7 @@ import ./clash { find_clash }
 import ./design { Design }
 import ./earlier { Earlier }
 import ./form { Form }
+import ./link
 import ./pattern { Pattern }
 import ./presets { Preset, is_preset }
 import ./recipe
@@ -49,7 +50,7 @@ fn saved_design() -> Design { recipe.read(@saved.value) else Preset.vault.design
 // A design from a link isn't saved until it's changed, so looking at one doesn't cost her her own.
 task open_link {
   text = router.query("design") else return
-  shared = recipe.read(text) else return toasts.show(
+  shared = link.read(text) else return toasts.show(
     "That link is damaged, so its design can't be shown.",
     kind: :error,
     duration: 0s,

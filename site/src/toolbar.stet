@@ -8,6 +8,7 @@ import widgets/toasts
 import ./board
 import ./design { Design }
 import ./form_panel
+import ./link
 import ./paths
 import ./presets { Preset }
 import ./profile { Profile, board_height, board_width }
@@ -35,10 +36,10 @@ action copy_link() {
   skip if running
 
   here = window.location
-  if await Clipboard.write("{here.origin}{here.pathname}?design={recipe.write(studio.current)}") {
+  if await Clipboard.write("{here.origin}{here.pathname}?design={link.write(studio.current)}") {
     toasts.show("A link to this design is copied.", kind: :success)
   } else {
-    router.replace("/?design={recipe.write(studio.current)}")
+    router.replace("/?design={link.write(studio.current)}")
     toasts.show("This browser wouldn't copy the link, so it's in the address bar.")
   }
 }

@@ -1,0 +1,43 @@
+import ./design { DepthMm }
+import ./display { Display }
+import ./outline { Outline }
+import ./samples { Sketch }
+import ./sheet { PleatCount, Width }
+
+data Trial {
+  sketch: Sketch,
+  sizes: (PleatCount, DepthMm, Width),
+  outline: Outline,
+  display: Display,
+}
+
+fn Trial.design(self) -> Design {
+  (pleats, depth_mm, width_mm) = @sizes
+  Design {
+    profile: @sketch.profile(),
+    pleats,
+    depth_mm,
+    width_mm,
+    outline: @outline,
+    display: @display,
+  }
+}
+
+test "a whole link opens as its design, and any cut of it is refused" (trial: Trial) {
+  text = write(trial.design())
+  expect read(text) == trial.design()
+  for size in 0..text.size { expect read(text.first_bytes(size)) is none }
+}
+
+test "a link that has lost or changed a character is never another design" (
+  trial: Trial,
+  digit: u8,
+) {
+  text = write(trial.design())
+  for at in 0..text.size {
+    for middle in ["", "{digit % 10}"] {
+      opened = read("{text[..at]}{middle}{text[at + 1..]}")
+      expect opened is none or opened == trial.design()
+    }
+  }
+}
