@@ -15,7 +15,6 @@ The brief doesn't settle these, so the page does as each says until you decide.
 
 1. **Should zigzags be 2 mm apart in every direction?** They're kept that far apart along the pleats. Two gentle, opposite bends give steep zigzags that can be much closer side by side, and print as one line. In `?design=20_40_40_rectangle_coral_lying_unlit_0-90_115-94_125-94_240-98` they're 0.18 mm apart. Measuring straight across would make many designs' pleats shallower, including saved ones.
 2. **Should the page warn when a ring's ends can't be taped together?** They match only if the ring has an even number of bends, and closes in the middle of a straight side. Add one bend to the lampshade, and each ridge ends 10 mm from the line that it should join, with no warning.
-3. **Should a link that's cut short be refused?** If the cut falls among its points, it can open as another design with no warning. A check at the end of new links would catch that.
 
 ## Using it
 
@@ -25,6 +24,8 @@ The brief doesn't settle these, so the page does as each says until you decide.
 - **Sheet.** Ridges are solid red and valleys are dashed blue. Cut it to a rectangle or a leaf. Print it on one page or at full size on several, or save it as an SVG.
 
 The last change is saved in the browser, and each open tab keeps its own design until it's reloaded. Copy link puts the whole design in an address. Opening a link doesn't replace what you've saved until you change something.
+
+A copied link has a check in it, so it opens as exactly your design or is refused as damaged. Links from before that check, which have a digit and not a "v" after `design=`, still open. A cut can't be noticed in those, if what's left is a design.
 
 ### Earlier designs
 
@@ -48,6 +49,7 @@ A preset, a link or another tab never costs you a saved design of your own, unti
 | Zigzags never cross. | Along every pleat line, each zigzag stays at least 2 mm from every other, and from both ends of the uncut sheet (`rows_never_cross`). | Turning those positions into the drawing. Nothing limits how close they come side by side (question 1). |
 | When they would, the pleats get shallower and the profile stays unchanged. | A design's sheet has that design's profile, at the depth that was asked for, or else at the last tenth of a millimeter that keeps those 2 mm (`Design.sheet`). Each span is as long as it's drawn, and each zigzag's reach follows from its turn, apart from rounding (`spans_of`). A form takes its profile from its sheet. | That the page shows this sheet, that the finished form passes within 0.1 mm of each point of the profile, and that it's as wide as was asked. |
 | Earlier designs are kept until ten are newer. | The list has at most ten designs, with no preset and no repeat (`Earlier`). Adding one puts it first and keeps the others in order, and drops only the tenth, for a design that wasn't listed (`Earlier.add`). | When a design is added, and that the list is stored, shared between tabs and shown. A browser has no lock on its storage, so two tabs that save within a few milliseconds could lose an entry. |
+| A link that's cut short is refused. | Any cut of the text after `design=` is refused (`any_cut_is_refused`), and the whole text passes its check (`whole_link_is_read`). | That the design reads back as it was written, that the checksum catches a lost or changed character, and that the page copies this text and reports the damage. |
 
 It's also proved that the spans found to be tight are just those that hold the depth back, that a drag or a nudge moves no point but its own, and that measuring a profile and choosing its depth can't panic. Which point a drag takes, and where it goes, are only tested. The other proofs are about calls that return, so they don't rule out a panic in placing the creases or making the model. To bound the rounding, the proofs of size and joining rely on limits, such as that the side view stays within 7 m of the origin. Those that aren't proved are checked at run time.
 
@@ -56,7 +58,7 @@ No claim covers a view or a style sheet, so two checks stand between the proofs 
 - **A plain model** (site/src/plain.tests) shares no code with the page. For generated designs and those at the limits, the depth, every crease and every facet that the page draws have to match it. It covers the uncut, finished form from one camera.
 - **test/ink.py** reads the built page's pixels for one design, on a light and a dark screen and with the print styles. It also counts the sheets in a PDF. Nothing has been sent to a real printer.
 
-The warning that paper runs into itself, the order in which facets are painted, the controls, saving and links are only tested. The shading was mostly judged by eye.
+The warning that paper runs into itself, the order in which facets are painted, the controls and saving are only tested. The shading was mostly judged by eye.
 
 ## What the brief left open
 
@@ -73,7 +75,7 @@ It's all in site/src, with each file's tests beside it. The longer proofs' steps
 |-|-|
 | The rules, from line to creases | profile, editing, spans, sheet, creases, outline, pattern |
 | Folding and drawing in space | pose, form, clash, model, camera, layers, shading, scene |
-| Designs, and what leaves the page | design, display, presets, recipe, earlier, paging, svg_file |
+| Designs, and what leaves the page | design, display, presets, recipe, link, earlier, paging, svg_file |
 | Geometry that they share | polygon, paths |
 | State | studio, board |
 | Views | app, toolbar, printing, and the four panels |

@@ -1,7 +1,7 @@
 // The list of her saved designs that something else has replaced.
 import ./design { Design }
+import ./link
 import ./presets { is_preset }
-import ./recipe
 
 const max_listed = 10
 
@@ -33,11 +33,12 @@ pub fn Earlier.add(edit self, design: Design) {
   @designs.truncate(max_listed)
 }
 
-// Each design has a line to itself, so that damage to one leaves the others.
-pub fn write(earlier: Earlier) -> Text { earlier.designs.map(recipe.write).join("\n") }
+// Each design has a line to itself, with a link's check, so that damage to one is noticed and
+// leaves the others.
+pub fn write(earlier: Earlier) -> Text { earlier.designs.map(link.write).join("\n") }
 
 pub fn read(text: Str) -> Earlier {
   var earlier = Earlier()
-  for line in reverse text.lines() { earlier.add(recipe.read(line) else continue) }
+  for line in reverse text.lines() { earlier.add(link.read(line) else continue) }
   earlier
 }

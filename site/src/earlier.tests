@@ -31,6 +31,6 @@ test "a list reads back as it was written" (counts: List<PleatCount>) {
 
 test "a damaged entry is skipped, and so is a repeat" {
   (one, other) = (write(after_adding([1])), write(after_adding([2])))
-  lines: List<Text> = ["nonsense", one, "", other.replace("coral", "cor"), one, other]
+  lines: List<Text> = ["nonsense", one, "", other[..other.size - 1], one, other]
   expect pleats_in(read(lines.join("\n"))) == [1, 2]
 }

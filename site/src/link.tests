@@ -41,3 +41,10 @@ test "a link that has lost or changed a character is never another design" (
     }
   }
 }
+
+// The check was worked out with Python's zlib.
+test "links that people have copied go on working, with a check or without" {
+  body = "3_9_150_leaf_gold_lying_unlit_0-0_50-50"
+  design = recipe.read(body) else panic("the sample is damaged")
+  expect read("v39-354450640_{body}") == design and read(body) == design
+}

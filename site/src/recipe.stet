@@ -1,4 +1,4 @@
-// A design as a short line of text, which is what's saved and what goes in a link. The points come
+// A design as a short line of text, which is what's saved, and most of a link. The points come
 // last, as in "7_14_220_rectangle_coral_lying_unlit_20-30_120-146_220-30".
 import ./design { DepthMm, Design }
 import ./display { Display, Paper }
