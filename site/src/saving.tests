@@ -1,5 +1,5 @@
 // Holds "Earlier designs" up to its rules, while she works in two tabs.
-import test_tabs { BrowserTab, browser_only, css, open_tab }
+import test_tabs { BrowserTab, css, open_tab }
 import ./reading { earlier_on, pick_earlier }
 
 with test_tabs
@@ -73,6 +73,10 @@ fn expect_listed_by_the_rules(steps: [(Bool, Step)]) {
 test "the saved design is listed whenever anything but editing it replaces it" (steps: Steps) {
   set_time_limit(5m)
   expect_listed_by_the_rules(steps)
+}
+
+test "a preset lists the saved design in both tabs" {
+  expect_listed_by_the_rules([(false, :click_preset)])
 }
 
 test "a change to a link lists the saved design, even if the link is to that design" {
@@ -155,13 +159,13 @@ test "a damaged entry is skipped, and the rest still show and are kept" {
 }
 
 test "with room to save a design but not to list the last, the last stays saved" {
-  browser_only()
   tab = open_tab("/")
+  tab.click("Lampshade")
   tab.type("Number", "11")
 
-  // Chromium stores this many characters for a site.
+  // Chromium stores 5 MiB of characters for a site. Stet takes over 100 of those that are left.
   used = "design".size + (tab.stored(:local, "design") else "").size
-  tab.store(:local, "filler", "x".repeat(5 * 1024 * 1024 - used - 20))
+  tab.store(:local, "filler", "x".repeat(5 * 1024 * 1024 - used - 220))
   tab.click("Plain")
   expect saved(tab) == 11 and tab.is_visible("Your changes couldn't be saved on this device.")
   tab.store(:local, "filler", none)
