@@ -11,10 +11,9 @@ It's written in Stet, whose pages are experimental. It has been tried only in Ch
 
 ## Questions for the owner
 
-The brief doesn't settle these, so the page does as each says until you decide.
+The page does as each says until you decide.
 
-1. **Should zigzags be 2 mm apart in every direction?** They're kept that far apart along the pleats. Two gentle, opposite bends give steep zigzags that can be much closer side by side, and print as one line. In `?design=20_40_40_rectangle_coral_lying_unlit_0-90_115-94_125-94_240-98` they're 0.18 mm apart. Measuring straight across would make many designs' pleats shallower, including saved ones.
-2. **Should the page warn when a ring's ends can't be taped together?** They match only if the ring has an even number of bends, and closes in the middle of a straight side. Add one bend to the lampshade, and each ridge ends 10 mm from the line that it should join, with no warning.
+1. **Should picking the tenth earlier design keep it listed?** The ticket says that a picked entry stays, and also that the newest ten are kept. They clash when the design that it replaces is new to a full list. The limit wins, since dropping another entry would lose that one too soon. The picked design is then the saved one.
 
 ## Using it
 
@@ -37,6 +36,13 @@ A preset, a link or another tab never costs you a saved design of your own, unti
 - A damaged entry is skipped, and an empty list isn't shown.
 - If the browser has no room to list the saved design, the page says that it couldn't save, and leaves that design saved.
 
+### Warnings
+
+They come and go as you edit, change nothing, and don't stop you printing or saving. The print dialog repeats both of these, and the warning that the paper runs into itself.
+
+- **Zigzags too close to score.** The depth keeps zigzags 2 mm apart along the pleats, but steep ones can be much closer side by side. The page takes the shortest distance between two neighbors, on the uncut sheet at full size, to the nearest 0.01 mm. Under 1.00, it names the closest pair and gives the figure, and doesn't say that the zigzags stay clear. Of pairs with the same figure, it names the one with the lowest numbers. A note that the pleats are held shallower still shows.
+- **Ends that can't be taped.** A profile is a ring when its first and last points are at the same place. The page takes the greatest distance between the two ends of any one pleat line in the finished form, to the nearest 0.1 mm, and warns from 1.0 up. The ends match with an even number of bends, if they meet in the middle of a straight side. A sheet that's cut to a leaf has no ends to tape, and gets no such warning.
+
 ## The rules that it keeps
 
 | Rule | Proved, for every design | Only tested |
@@ -46,7 +52,7 @@ A preset, a link or another tab never costs you a saved design of your own, unti
 | Ridges and valleys are marked differently, and the sheet prints. | The one-page scale is the largest whole percentage, up to 100, that fits the printed area (`fitting_percent`). | All the rest: that the screen, the printout and the file have the pattern's lines, their colors and dashes, and that the pages join and fit A4 and US Letter. |
 | Facets keep their size between the sheet and the model. | The model has a piece for every facet of the sheet (`Model.new`). Each side and diagonal is as long as on the sheet, to within 0.001 mm² in its square, at every stage of folding (`Facet`). | That each piece is all the paper that its facet has, cut or uncut, and that the picture shows the model. |
 | The paper doesn't tear. | All the facets that have a corner at a meeting point put it in the same place, to within 0.001 mm along each axis, at every stage of folding (`stays_joined`, `has_no_tears`). | That a leaf's facets add up to its outline. The claim leaves out the new corners that the cut makes. |
-| Zigzags never cross. | Along every pleat line, each zigzag stays at least 2 mm from every other, and from both ends of the uncut sheet (`rows_never_cross`). | Turning those positions into the drawing. Nothing limits how close they come side by side (question 1). |
+| Zigzags never cross. | Along every pleat line, each zigzag stays at least 2 mm from every other, and from both ends of the uncut sheet (`rows_never_cross`). | Turning those positions into the drawing. How close they come side by side is only warned of. |
 | When they would, the pleats get shallower and the profile stays unchanged. | A design's sheet has that design's profile, at the depth that was asked for, or else at the last tenth of a millimeter that keeps those 2 mm (`Design.sheet`). Each span is as long as it's drawn, and each zigzag's reach follows from its turn, apart from rounding (`spans_of`). A form takes its profile from its sheet. | That the page shows this sheet, that the finished form passes within 0.1 mm of each point of the profile, and that it's as wide as was asked. |
 | Earlier designs are kept until ten are newer. | The list has at most ten designs, with no preset and no repeat (`Earlier`). Adding one puts it first and keeps the others in order, and drops only the tenth, for a design that wasn't listed (`Earlier.add`). | When a design is added, and that the list is stored, shared between tabs and shown. A browser has no lock on its storage, so two tabs that save within a few milliseconds could lose an entry. |
 | A link that's cut short is refused. | Any cut of the text after `design=` is refused (`any_cut_is_refused`), and the whole text passes its check (`whole_link_is_read`). | That the design reads back as it was written, that the checksum catches a lost or changed character, and that the page copies this text and reports the damage. |
