@@ -86,7 +86,7 @@ test "no run of random steps breaks the page" {
 
 // The depth that the page says its pleats have.
 fn depth_on(tab: BrowserTab, asked: DepthMm) -> F64 {
-  (_, held) = tab.texts(css("#depth-note"))[0].cut_text("held to ")
+  (_, held) = tab.texts(css("#depth-note")).join("").cut_text("held to ")
   rest = held else return F64(asked)
   rest.cut(' ').0.to_float() else panic("the note has no depth")
 }

@@ -94,3 +94,24 @@ pub fn Plain.picture(self) -> List<List<Vec2<F64>>> {
 
   facets
 }
+
+// The shortest way from a zigzag to the next, out of every piece of one and every piece of the
+// other.
+pub fn Plain.distance_after(self, bend: Int) -> F64 {
+  var least = 1e9
+  for (one, other) in [(bend, bend + 1), (bend + 1, bend)] {
+    tips = List.filled_by(2 * @pleats + 1, line => @flat(one, line))
+    pieces = List.filled_by(2 * @pleats + 1, line => @flat(other, line))
+    for tip in tips {
+      for i, end in pieces {
+        least = min(least, (tip - end).length())
+        if i == 0 { continue }
+        (start, way) = (pieces[i - 1], (end - pieces[i - 1]).normalize_or_zero())
+        is_beside = way.dot(tip - start) > 0.0 and way.dot(tip - end) < 0.0
+        if is_beside { least = min(least, way.cross(tip - start).abs()) }
+      }
+    }
+  }
+
+  least
+}

@@ -4,6 +4,7 @@ import ./design { Design, max_depth_mm }
 import ./sheet { max_pleats, max_width_mm, min_width_mm }
 import ./spans { Span, fit_depth, max_depth_tenths }
 import ./studio
+import ./warnings { Warnings }
 
 pub view PleatsPanel() {
   live design = studio.current
@@ -33,16 +34,9 @@ pub view PleatsPanel() {
       amount={@design.width_mm}
       on.slide={studio.preview(Design { ..studio.current, width_mm: value })}
     />
-    <DepthNote/>
-    if studio.clash is not none {
-      <p id="clash-note" class="note clashing" role="status">
-        <Icon name={icons.circle_x}/>
-        <span>
-          <strong>"The paper runs into itself"</strong>
-          " at the red ring. Move the line apart there before you fold it."
-        </span>
-      </p>
-    }
+    // Unless the pleats are held, this note says that the zigzags stay clear.
+    if studio.close_pair is none or not studio.tightest_spans.is_empty() { <DepthNote/> }
+    <Warnings/>
   </section>
 }
 

@@ -4,6 +4,7 @@ import storage
 import extra/undo { History }
 import widgets/toasts
 import ./clash { find_clash }
+import ./closeness { find_close_pair }
 import ./design { Design }
 import ./earlier { Earlier }
 import ./form { Form }
@@ -39,6 +40,7 @@ pub live sheet = @current.sheet()
 pub live pattern = Pattern(@sheet, @current.outline)
 pub live finished_form = Form(@sheet, 1.0)
 pub live clash = find_clash(@finished_form, @current.outline)
+pub live close_pair = find_close_pair(@sheet)
 pub live tightest_spans = @current.tightest_spans()
 
 fn read_plainly(text: Str) -> Text? { text }

@@ -1,0 +1,27 @@
+// What would waste her paper. These show under the sliders, and again before she prints.
+import icons { Icon }
+import ./studio
+
+// `id_prefix` tells the two sets apart.
+pub view Warnings(id_prefix: Literal = "") {
+  if studio.close_pair is some(pair) {
+    <p id="{id_prefix}close-note" class="note limited" role="status">
+      <Icon name={icons.triangle_alert}/>
+      <span>
+        <strong>
+          "Zigzags {pair.first} and {pair.first + 1} are {(F64(pair.hundredths) / 100.0).to_fixed(2)} mm apart"
+        </strong>
+        " at full size, which is too close to score. Try fewer or shallower pleats, or more spread."
+      </span>
+    </p>
+  }
+  if studio.clash is not none {
+    <p id="{id_prefix}clash-note" class="note clashing" role="status">
+      <Icon name={icons.circle_x}/>
+      <span>
+        <strong>"The paper runs into itself"</strong>
+        " at the red ring. Move the line apart there before you fold it."
+      </span>
+    </p>
+  }
+}

@@ -1,0 +1,43 @@
+import test_tabs { css, open_tab }
+import ./presets { Preset }
+
+with test_tabs
+
+const steep = "/?design=20_40_40_rectangle_coral_lying_unlit_0-90_115-94_125-94_240-98"
+const step = "/?design=7_9_220_rectangle_gold_lying_unlit_0-0_110-10_120-10_230-20"
+
+test "close zigzags are warned of beside the note that the pleats are held, cut or uncut" {
+  tab = open_tab(steep)
+  for outline in ["rectangle", "leaf"] {
+    tab.click("Cut to a {outline}")
+    expect tab.has_text(css("#depth-note"), "The pleats are held to 3.9 mm.")
+    expect tab.texts(css("#close-note")) == [
+      "Zigzags 1 and 2 are 0.18 mm apart at full size, which is too close to score."
+        + " Try fewer or shallower pleats, or more spread.",
+    ]
+  }
+}
+
+test "close zigzags keep their depth, and aren't said to stay clear until they do" {
+  tab = open_tab(step)
+  expect tab.has_text(css("#close-note"), "Zigzags 1 and 2 are 0.91 mm apart")
+  expect not tab.screen().contains("stay clear") and not tab.screen().contains("held to")
+  tab.type("Depth", "7")
+  expect tab.count(css("#close-note")) == 0 and tab.screen().contains("stay clear")
+}
+
+test "no preset gets a warning" {
+  tab = open_tab("/")
+  for preset in Preset.all {
+    tab.click(preset.label)
+    expect tab.count(css(".note")) == 1 and tab.has_text(css(".note"), "stay clear")
+  }
+}
+
+test "zigzags are warned of at 0.99 mm, and not at 1.00" {
+  tab = open_tab(step)
+  tab.type("Depth", "8")
+  expect tab.has_text(css("#close-note"), "are 0.99 mm apart")
+  tab.type("Spread", "222")
+  expect tab.count(css("#close-note")) == 0
+}
