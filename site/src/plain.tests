@@ -115,3 +115,9 @@ pub fn Plain.distance_after(self, bend: Int) -> F64 {
 
   least
 }
+
+// The greatest distance between the two ends of any one line.
+pub fn Plain.distance_between_ends(self) -> F64 {
+  List.filled_by(2 * @pleats + 1, line => (@place(@spans(), line) - @place(0, line)).length()).max()
+    else panic("no lines")
+}

@@ -15,6 +15,16 @@ pub view Warnings(id_prefix: Literal = "") {
       </span>
     </p>
   }
+  if studio.mismatch_tenths is some(tenths) {
+    <p id="{id_prefix}seam-note" class="note limited" role="status">
+      <Icon name={icons.triangle_alert}/>
+      <span>
+        <strong>"The ends don't match."</strong>
+        " They're {(F64(tenths) / 10.0).to_fixed(1)} mm apart, so they can't be taped."
+        " Give the ring an even number of bends, and ends that meet in the middle of a straight side."
+      </span>
+    </p>
+  }
   if studio.clash is not none {
     <p id="{id_prefix}clash-note" class="note clashing" role="status">
       <Icon name={icons.circle_x}/>

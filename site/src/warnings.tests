@@ -41,3 +41,34 @@ test "zigzags are warned of at 0.99 mm, and not at 1.00" {
   tab.type("Spread", "222")
   expect tab.count(css("#close-note")) == 0
 }
+
+fn ring(points: Str) -> Text { "/?design=6_10_190_rectangle_ivory_standing_lit_{points}" }
+
+const triangle = "120-20_40-20_120-160_200-20_120-20"
+
+test "a ring with three bends is warned of, until it's opened or cut to a leaf" {
+  tab = open_tab(ring(triangle))
+  expect tab.texts(css("#seam-note")) == [
+    "The ends don't match. They're 10.0 mm apart, so they can't be taped. Give the ring an even"
+      + " number of bends, and ends that meet in the middle of a straight side.",
+  ]
+
+  tab.press_in("The end", "right")
+  expect tab.count(css("#seam-note")) == 0
+  tab.press("left")
+  expect tab.count(css("#seam-note")) == 1
+  tab.click("Cut to a leaf")
+  expect tab.count(css("#seam-note")) == 0
+}
+
+test "a square is warned of if it closes at a corner, however far it's shown folded" {
+  tab = open_tab(ring("60-20_60-140_180-140_180-20_60-20"))
+  expect tab.has_text(css("#seam-note"), "They're 7.1 mm apart")
+  tab.type("How far it's folded", "30")
+  expect tab.has_text(css("#seam-note"), "They're 7.1 mm apart")
+}
+
+test "a square that closes in the middle of a side gets no warning" {
+  tab = open_tab(ring("120-20_60-20_60-140_180-140_180-20_120-20"))
+  expect tab.count(css(".note")) == 1 and tab.has_text(css(".note"), "stay clear")
+}
