@@ -4,6 +4,7 @@ import widgets/dialog
 import ./paging { Tile }
 import ./paths
 import ./studio
+import ./warnings { Warnings }
 
 // The printed area goes this far past the sheet, so that its edge isn't cut in half.
 const bleed_mm = 1
@@ -45,6 +46,7 @@ pub view PrintButton() {
         <h2 id="print-title">"Fold it in paper"</h2>
         <Sizes/>
         <Steps/>
+        <Warnings id_prefix="print-"/>
         <footer>
           <button type="button" on.click={@is_choosing = false}>"Cancel"</button>
           <button class="primary" autofocus>"Print"</button>

@@ -72,3 +72,19 @@ test "a square that closes in the middle of a side gets no warning" {
   tab = open_tab(ring("120-20_60-20_60-140_180-140_180-20_120-20"))
   expect tab.count(css(".note")) == 1 and tab.has_text(css(".note"), "stay clear")
 }
+
+// A ring that has a steep step in it, and crosses itself.
+const all_three =
+  "/?design=20_3_40_rectangle_coral_lying_unlit_0-90_115-94_125-94_240-98_120-170_60-20_0-90"
+
+test "the print dialog repeats each warning, and she can still print and save" {
+  (address, count) = each(("/", 0), (steep, 1), (ring(triangle), 1), (all_three, 3))
+  tab = open_tab(address)
+  shown = tab.texts(css("#close-note, #seam-note, #clash-note"))
+  tab.click("Print…")
+  expect shown.size == count and tab.texts(css("dialog .note")) == shown
+  tab.click("Print")
+  expect tab.count(css("dialog")) == 0
+  tab.click("Save as SVG")
+  expect tab.downloads().size == 1
+}
