@@ -1,28 +1,35 @@
 // Checks that a ring's two ends can be taped together.
-import ./form { Form }
+import vectors { Vec2, vec2 }
 import ./outline { Outline }
+import ./profile { Point }
+import ./sheet { Sheet }
 
 // In tenths of a millimeter.
 const least_mismatch = 10
 
-// How far apart a ring's ends are in its finished form, in tenths of a millimeter, if that's too
-// far.
-pub fn find_mismatch(form: Form, outline: Outline) -> Int? {
-  spec drawn = form.sheet.profile.points
+// How far apart a ring's ends are once it's folded, in tenths of a millimeter, if that's too far.
+pub fn find_mismatch(sheet: Sheet, outline: Outline) -> Int? {
+  spec drawn = sheet.profile.points
   spec has_seam = outline != :leaf and drawn[0] == drawn[drawn.size - 1]
-  claim (result is not none) == (has_seam and tenths_between_ends(form) >= 10)
-  claim if result is some(tenths) { tenths == tenths_between_ends(form) }
+  claim (result is not none) == (has_seam and tenths_between_ends(sheet) >= 10)
+  claim if result is some(tenths) { tenths == tenths_between_ends(sheet) }
 
-  points = form.sheet.profile.points
+  points = sheet.profile.points
   if outline == :leaf or points.first() != points.last() { return none }
-  tenths = tenths_between_ends(form)
+  tenths = tenths_between_ends(sheet)
   if tenths < least_mismatch { none } else { tenths }
 }
 
-// Each line stays in a plane of its own, and from the side it looks like one of the first two.
-fn tenths_between_ends(form: Form) -> Int {
-  (one, other) = (form.side_view(0), form.side_view(1))
-  last = one.size - 1
-  mm = max((one[last] - one[0]).length(), (other[last] - other[0]).length())
-  (mm * 10.0).round().to_int() else panic("a form's measures are finite")
+// Each end of a line stands half the depth from where the ring closes, square to its span, and the
+// line changes sides at each bend. So all the lines' ends are equally far apart. This doesn't ask
+// the Form, whose rounded turns add up round a ring, and could tip the figure.
+fn tenths_between_ends(sheet: Sheet) -> Int {
+  (points, bends) = (sheet.profile.points, sheet.spans.size - 1)
+  (first, last) = (heading(points[0], points[1]), heading(points[bends], points[bends + 1]))
+  apart = if bends % 2 == 0 { first - last } else { first + last }
+  (apart.length() * F64(sheet.depth) / 2.0).round().to_int() else panic("a span has a length")
+}
+
+fn heading(from: Point, to: Point) -> Vec2<F64> {
+  vec2(F64(to.x - from.x), F64(to.y - from.y)).normalize_or_zero()
 }

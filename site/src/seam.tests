@@ -1,8 +1,8 @@
-import vectors { vec2 }
+import ./form { Form }
 import ./plain { Plain }
 import ./profile { Profile }
 import ./samples { Sketch, profile_of }
-import ./sheet { PleatCount, Sheet, Width }
+import ./sheet { PleatCount, Width }
 import ./spans { Depth }
 
 fn expect_like_plain(ring: Profile, pleats: PleatCount, depth: Depth, width: Width) {
@@ -14,9 +14,14 @@ fn expect_like_plain(ring: Profile, pleats: PleatCount, depth: Depth, width: Wid
     spread: F64(width),
   }
 
-  // Half a tenth is the figure's rounding, and the page rounds each turn too.
-  expect F64(tenths_between_ends(Form(sheet, 1.0)))
-    .is_near(plain.distance_between_ends() * 10.0, 0.7)
+  tenths = F64(tenths_between_ends(sheet))
+  expect tenths.is_near(plain.distance_between_ends() * 10.0, 0.5 + 1e-6)
+
+  // The form that she sees has each end within 0.1 mm of its place.
+  for line in 0..=sheet.strips() {
+    side = Form(sheet, 1.0).side_view(line)
+    expect (side[side.size - 1] - side[0]).length().is_near(tenths / 10.0, 0.15)
+  }
 }
 
 test "the distance is that of a plain model, which measures every line" (
@@ -34,7 +39,7 @@ test "the longest rings are measured as the plain model does, and match if they 
   corners: List<(Int, Int)> = [(240, 0), (240, 180), (0, 180), (0, 0)]
   ring = profile_of([(120, 0)] + corners + corners + corners + corners + [(120, 0)])
   expect_like_plain(ring, 20, 400, 300)
-  expect find_mismatch(Form(Sheet(ring, 20, 400, 300), 1.0), :rectangle) is none
+  expect find_mismatch(Sheet(ring, 20, 400, 300), :rectangle) is none
 
   sharp = profile_of(List.filled_by(19, i => (i % 2 * 240, i * 9)) + [(0, 0)])
   expect_like_plain(sharp, 20, 400, 300)
@@ -43,6 +48,20 @@ test "the longest rings are measured as the plain model does, and match if they 
 test "ends are warned of at 1.0 mm, and not at 0.9" {
   // With three bends, each line's ends are the pleats' depth apart.
   triangle = profile_of([(120, 20), (40, 20), (120, 160), (200, 20), (120, 20)])
-  expect find_mismatch(Form(Sheet(triangle, 6, 10, 190), 1.0), :rectangle) == 10
-  expect find_mismatch(Form(Sheet(triangle, 6, 9, 190), 1.0), :rectangle) is none
+  expect find_mismatch(Sheet(triangle, 6, 10, 190), :rectangle) == 10
+  expect find_mismatch(Sheet(triangle, 6, 9, 190), :rectangle) is none
+}
+
+test "the rounding of many sharp turns doesn't tip the figure" {
+  line = Sketch {
+    start: (237, 0),
+    pairs: [
+      (0, 2), (0, 12), (1, 0), (11, 0), (0, 28), (9, 0), (30, 24), (0, 8), (119, 4), (2, 79),
+      (0, 0),
+    ],
+  }.profile()
+
+  // Its ends are 2.53 mm apart.
+  ring = line.with_inserted(line.points.size, line.points[0]) else panic("it closes")
+  expect find_mismatch(Sheet(ring, 1, 26, 40), :rectangle) == 25
 }

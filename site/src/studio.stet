@@ -42,7 +42,7 @@ pub live pattern = Pattern(@sheet, @current.outline)
 pub live finished_form = Form(@sheet, 1.0)
 pub live clash = find_clash(@finished_form, @current.outline)
 pub live close_pair = find_close_pair(@sheet)
-pub live mismatch_tenths = find_mismatch(@finished_form, @current.outline)
+pub live mismatch_tenths = find_mismatch(@sheet, @current.outline)
 pub live tightest_spans = @current.tightest_spans()
 
 fn read_plainly(text: Str) -> Text? { text }
