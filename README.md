@@ -56,7 +56,7 @@ They come and go as you edit, change nothing, and don't stop you printing or sav
 | When they would, the pleats get shallower and the profile stays unchanged. | A design's sheet has that design's profile, at the depth that was asked for, or else at the last tenth of a millimeter that keeps those 2 mm (`Design.sheet`). Each span is as long as it's drawn, and each zigzag's reach follows from its turn, apart from rounding (`spans_of`). A form takes its profile from its sheet. | That the page shows this sheet, that the finished form passes within 0.1 mm of each point of the profile, and that it's as wide as was asked. |
 | Zigzags that are too close to score are warned of. | Given each pair's distance, a pair is found just when one is under 1.00 mm. It's the closest, and the first of any that tie (`find_close_pair`). | Measuring those distances, which are compared with a plain model's, and that the page shows the warning. |
 | A ring whose ends can't be taped is warned of. | Given the distance between the ends, it's reported just when the profile is a ring, the sheet isn't a leaf and it's 1.0 mm or more (`find_mismatch`). | Measuring that distance, which is compared with a plain model's, and that the page shows the warning. |
-| Earlier designs are kept until ten are newer. | The list has at most ten designs, with no preset and no repeat (`Earlier`). Adding one puts it first and keeps the others in order, and drops only the tenth, for a design that wasn't listed (`Earlier.add`). | When a design is added, and that the list is stored, shared between tabs and shown. A browser has no lock on its storage, so two tabs that save within a few milliseconds could lose an entry. |
+| Earlier designs are kept until ten are newer. | The list has at most ten designs, with no preset and no repeat (`Earlier`). Adding one that isn't a preset puts it first and keeps the others in order, and drops only the tenth, for a design that wasn't listed (`Earlier.add`). | Telling which designs are presets, when a design is added, and that the list is stored, shared between tabs and shown. A browser has no lock on its storage, so two tabs that save within a few milliseconds could lose an entry. |
 | A link that's cut short is refused. | Any cut of the text after `design=` is refused (`any_cut_is_refused`), and the whole text passes its check (`whole_link_is_read`). | That the design reads back as it was written, that the checksum catches a lost or changed character, and that the page copies this text and reports the damage. |
 
 It's also proved that the spans found to be tight are just those that hold the depth back, that a drag or a nudge moves no point but its own, and that measuring a profile and choosing its depth can't panic. Which point a drag takes, and where it goes, are only tested. The other proofs are about calls that return, so they don't rule out a panic in placing the creases or making the model. To bound the rounding, the proofs of size and joining rely on limits, such as that the side view stays within 7 m of the origin. Those that aren't proved are checked at run time.

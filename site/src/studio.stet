@@ -6,7 +6,7 @@ import widgets/toasts
 import ./clash { find_clash }
 import ./closeness { find_close_pair }
 import ./design { Design }
-import ./earlier { Earlier }
+import ./earlier
 import ./form { Form }
 import ./link
 import ./pattern { Pattern }
