@@ -13,18 +13,44 @@ It's written in Stet, whose pages are experimental. It has been tried only in Ch
 
 The page does as each says until you decide.
 
-1. **Should picking the tenth earlier design keep it listed?** The ticket says that a picked entry stays, and also that the newest ten are kept. They clash when the design that it replaces is new to a full list. The limit wins, since dropping another entry would lose that one too soon. The picked design is then the saved one.
+1. **Should the sheet's stated size be rounded up, or to the nearest millimeter?** It has always been rounded up, so that paper of that size is large enough: the Vault's 294.64 × 334.39 reads 295 × 335. But the ticket has 589.29 × 668.78 read 589 × 669, and also wants the same sheet as before at 100%. So it's rounded up at 100%, and to the nearest at any other size. One rule for both would be simpler, and would change either that 335 or that 589. Nothing is fitted to a page by this figure.
 
 ## Using it
 
 - **Profile.** Pick a design at the top, then drag a point, or pull a + to add a bend. The arrow keys move a point by 1 mm, or 10 with Shift. Delete removes it, Escape takes back a drag, and Ctrl+Z undoes.
 - **Pleats.** Set their number, their depth and how far they spread. If zigzags would meet, the pleats get shallower and the span at fault turns yellow. Your depth comes back when there's room.
 - **Form.** Drag to turn it, or press Fold it to watch the sheet fold. It can stand on end, with a light inside.
-- **Sheet.** Ridges are solid red and valleys are dashed blue. Cut it to a rectangle or a leaf. Print it on one page or at full size on several, or save it as an SVG.
+- **Sheet.** Ridges are solid red and valleys are dashed blue. Cut it to a rectangle or a leaf. Print it on one page or at your size on several, or save it as an SVG.
 
 The last change is saved in the browser, and each open tab keeps its own design until it's reloaded. Copy link puts the whole design in an address. Opening a link doesn't replace what you've saved until you change something.
 
 A copied link has a check in it, so it opens as exactly your design or is refused as damaged. Links from before that check, which have a digit and not a "v" after `design=`, still open. A cut can't be noticed in those, if what's left is a design.
+
+### Size
+
+A design has a Size, a whole percentage from 25 to 400, which is saved, linked, listed and undone with the rest. Presets are at 100%, and so are links, saves and entries from before there were sizes.
+
+- Size multiplies every length alike, and never changes the shape. The board, the sliders' steps and the depth's 2 mm rule stay at 100%.
+- The lengths that the page states are at your size, and so is the saved SVG. Depths are to the nearest 0.1 mm. At any size but 100%, a selected point's place is given both on the board and at your size.
+- The folded width and height are measured as on the board, over the outside of the uncut, finished form, whether it stands or lies. They and the spread are shown to the nearest millimeter, with halves going up.
+- Type over one of those three, and Size becomes the largest at which that figure, as it's shown, is no more than you typed. If there's none, or it isn't a number, the page says why and changes nothing. It does the same for a Size that isn't a whole number from 25 to 400.
+
+### Printing
+
+The browser remembers your paper, which starts as A4, is shared by its tabs and isn't part of a design. Each page comes out on one upright sheet of it, and the pattern's area there, across by down, is:
+
+| A4 | US Letter | A3 | Tabloid |
+|-|-|-|-|
+| 185 × 253 mm | 191 × 235 mm | 272 × 376 mm | 254 × 388 mm |
+
+The pattern takes up the sheet's exact size as printed, with a border of 1 mm all round. If that fits one page either way round, the dialog says so. Otherwise you choose:
+
+- **One page,** at the largest whole size that fits, even under 25%. This is the first choice, and doesn't change your design.
+- **Your size, on several pages.** Their areas start at the border's top left and overlap by 10 mm, in the fewest rows and columns that cover it. A page whose area holds none of the cut sheet is left out. Above 100 pages, the dialog gives the count and one page is printed. Your choice comes back when it's allowed again, until the tab is reloaded.
+
+The pattern is turned a quarter turn clockwise only if that gives a larger size on one page, or fewer printed pages. The dialog has a map of the pages, and its folded size, steps and warnings are for the size that will be printed.
+
+Each page has a 50 mm bar for checking the printer, and a caption with the printed size. Pages that join also have their row and column, a dotted green line to trim along, and two green rings in each overlap that land on the neighbor's. Line widths and dashes are the same at every size.
 
 ### Earlier designs
 
@@ -32,15 +58,16 @@ A preset, a link or another tab never costs you a saved design of your own, unti
 
 - The saved design goes to the head of "Earlier designs" just before it's replaced by a preset, a design from the list, a link that you've changed, or a change, Undo or Redo in a tab that didn't have it. Nothing else adds to the list, so ordinary editing doesn't fill it.
 - A design that's exactly a preset is never listed. One that's already listed moves to the head. The newest ten are kept, and all tabs share them.
+- An entry shows its size, unless that's 100%.
 - Picking an entry opens the whole design, as one step for Undo. The entry stays, unless it's the tenth and the design that it replaces pushes it off.
 - A damaged entry is skipped, and an empty list isn't shown.
 - If the browser has no room to list the saved design, the page says that it couldn't save, and leaves that design saved.
 
 ### Warnings
 
-They come and go as you edit, change nothing, and don't stop you printing or saving. The print dialog repeats both of these, and the warning that the paper runs into itself.
+They come and go as you edit, change nothing, and don't stop you printing or saving. Both of these measure at your size, and round afterwards. The print dialog gives them for the size that will be printed, and repeats the warning that the paper runs into itself.
 
-- **Zigzags too close to score.** The depth keeps zigzags 2 mm apart along the pleats, but steep ones can be much closer side by side. The page takes the shortest distance between two neighbors, on the uncut sheet at full size, to the nearest 0.01 mm. Under 1.00, it names the closest pair and gives the figure, and doesn't say that the zigzags stay clear. Of pairs with the same figure, it names the one with the lowest numbers. A note that the pleats are held shallower still shows.
+- **Zigzags too close to score.** The depth keeps zigzags 2 mm apart along the pleats at 100%, but steep ones can be much closer side by side. The page takes the shortest distance between two neighbors, on the uncut sheet, to the nearest 0.01 mm. Under 1.00, it names the closest pair and gives the figure, and doesn't say that the zigzags stay clear. Of pairs with the same figure, it names the one with the lowest numbers. A note that the pleats are held shallower still shows.
 - **Ends that can't be taped.** A profile is a ring when its first and last points are at the same place. The page takes the greatest distance between the two ends of any one pleat line in the finished form, to the nearest 0.1 mm, and warns from 1.0 up. The ends match with an even number of bends, if they meet in the middle of a straight side. A sheet that's cut to a leaf has no ends to tape, and gets no such warning.
 
 ## The rules that it keeps
