@@ -4,6 +4,7 @@ import ./display { Display }
 import ./outline { Outline }
 import ./profile { Profile }
 import ./sheet { PleatCount, Sheet, Width, is_crowded }
+import ./size { SizePercent }
 import ./spans { max_depth_tenths }
 
 pub const max_depth_mm = max_depth_tenths / 10
@@ -18,6 +19,8 @@ pub data Design {
   width_mm: Width,
   outline: Outline = :rectangle,
   display: Display = Display {},
+  // The lengths above are at 100%, and so is the sheet.
+  size: SizePercent = 100,
 }
 
 pub fn Design.sheet(self) -> Sheet {
@@ -56,4 +59,9 @@ pub fn Design.tightest_spans(self) -> List<Int> {
   }
 
   tightest
+}
+
+// Size never changes the shape, since the creases and the form are made from the sheet.
+pub proof fn size_keeps_the_sheet(design: Design, size: SizePercent) {
+  claim identical(Design { ..design, size }.sheet(), design.sheet())
 }

@@ -3,12 +3,14 @@ import ./display { Display }
 import ./outline { Outline }
 import ./samples { Sketch }
 import ./sheet { PleatCount, Width }
+import ./size { SizePercent }
 
 data Trial {
   sketch: Sketch,
   sizes: (PleatCount, DepthMm, Width),
   outline: Outline,
   display: Display,
+  size: SizePercent?,
 }
 
 fn Trial.design(self) -> Design {
@@ -20,6 +22,7 @@ fn Trial.design(self) -> Design {
     width_mm,
     outline: @outline,
     display: @display,
+    size: @size else 100,
   }
 }
 

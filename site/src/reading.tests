@@ -59,3 +59,9 @@ pub fn earlier_on(tab: BrowserTab) -> List<Text> { tab.texts(css("#earlier li"))
 pub fn pick_earlier(tab: BrowserTab, index: Int) {
   tab.click(css("#earlier li:nth-child({index + 1}) button"))
 }
+
+// Types over what's in a field, and presses Enter.
+pub fn enter(tab: BrowserTab, field: Str, text: Str) {
+  tab.type(field, text)
+  tab.press("enter")
+}

@@ -1,27 +1,35 @@
 // A design as a short line of text, which is what's saved, and most of a link. The points come
-// last, as in "7_14_220_rectangle_coral_lying_unlit_20-30_120-146_220-30".
+// last, as in "7_14_220_rectangle_coral_lying_unlit_20-30_120-146_220-30". Any size but 100% goes
+// just before them, as in "unlit_size125_20-30", so a design at 100% is written as it always was.
 import ./design { DepthMm, Design }
 import ./display { Display, Paper }
 import ./outline { Outline }
 import ./profile { Point, Profile }
 import ./sheet { PleatCount, Width }
+import ./size { SizePercent }
 
 pub fn write(design: Design) -> Text {
   Display { paper, is_standing, is_lit } = design.display
   stance = if is_standing { "standing" } else { "lying" }
   light = if is_lit { "lit" } else { "unlit" }
   points = design.profile.points.map(point => "{point.x}-{point.y}").join("_")
+  size = if design.size == 100 { "" } else { "size{design.size}_" }
   sizes = "{design.pleats}_{design.depth_mm}_{design.width_mm}"
-  "{sizes}_{design.outline.name}_{paper.name}_{stance}_{light}_{points}"
+  "{sizes}_{design.outline.name}_{paper.name}_{stance}_{light}_{size}{points}"
 }
 
 // Returns none unless the whole text is a design that can be folded.
 pub fn read(text: Str) -> Design? {
   parts = text.split('_').list()
-  [pleats, depth, width, outline, paper, stance, light, ..] = parts else return none
+  [pleats, depth, width, outline, paper, stance, light, next, ..] = parts else return none
+  (size, first_point) = if next.strip_prefix("size") is some(digits) {
+    (try digits.to_int(), 8)
+  } else {
+    (100, 7)
+  }
 
   var points = List<Point>()
-  for part in parts[7..] {
+  for part in parts[first_point..] {
     (x, y) = part.cut('-')
     points.push(Point { x: try x.to_int(), y: try (try y).to_int() })
   }
@@ -37,6 +45,7 @@ pub fn read(text: Str) -> Design? {
       is_standing: try is_first(stance, "standing", "lying"),
       is_lit: try is_first(light, "lit", "unlit"),
     },
+    size: try SizePercent.of(size),
   }
 }
 

@@ -5,9 +5,10 @@ test "a design reads back as it was written" (
   sizes: (PleatCount, DepthMm, Width),
   outline: Outline,
   display: Display,
+  size: SizePercent,
 ) {
   (pleats, depth_mm, width_mm) = sizes
-  design = Design { profile: sketch.profile(), pleats, depth_mm, width_mm, outline, display }
+  design = Design { profile: sketch.profile(), pleats, depth_mm, width_mm, outline, display, size }
   expect read(write(design)) == design
 }
 
@@ -22,6 +23,14 @@ test "links that people already have go on working" {
   }
 }
 
+test "a size is written before the points, unless it's 100%" {
+  for (part, size) in [("", 100), ("size125_", 125)] {
+    text = "3_9_150_leaf_gold_standing_unlit_{part}0-5_60-70"
+    design = read(text) else panic("the sample is damaged")
+    expect design.size == size and write(design) == text
+  }
+}
+
 test "a damaged or unfoldable recipe is refused" {
   for text in [
     "",
@@ -32,6 +41,10 @@ test "a damaged or unfoldable recipe is refused" {
     "3_9_150_star_gold_lying_lit_0-5_60-70",
     "3_9_150_leaf_gold_flying_lit_0-5_60-70",
     "3_9_150_leaf_gold_lying_lit_0-0_50-0_100-0",
+    "3_9_150_leaf_gold_lying_lit_size24_0-5_60-70",
+    "3_9_150_leaf_gold_lying_lit_size401_0-5_60-70",
+    "3_9_150_leaf_gold_lying_lit_size_0-5_60-70",
+    "3_9_150_leaf_gold_lying_lit_size125",
     "3_9_150_leaf_gold_lying_lit_0-5_9223372036854775807-70",
   ] {
     expect read(text) is none

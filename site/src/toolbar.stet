@@ -113,7 +113,10 @@ pub view EarlierDesigns() {
               </span>
               <span>
                 "{design.pleats.with_noun("pleat", "pleats")} "
-                <small class="muted">{design.display.paper.label}</small>
+                <small class="muted">
+                  {design.display.paper.label}
+                  if design.size != 100 { ", {design.size}%" }
+                </small>
               </span>
             </button>
           </li>
