@@ -4,6 +4,7 @@ import ./outline { Outline }
 import ./paths
 import ./polygon
 import ./sheet { Flat, Node, Sheet }
+import ./size { Length, Percent, scale_of }
 
 // What's left of a crease once the sheet is cut.
 pub data Mark { crease: Crease, from: Flat, to: Flat }
@@ -78,7 +79,30 @@ pub fn Pattern.path(self, fold: Fold) -> Text {
     .join("")
 }
 
-// Rounded up, so that paper of this size is large enough.
-pub fn Pattern.size_text(self) -> Text {
-  "{@width.ceil().to_fixed(0)} × {@length.ceil().to_fixed(0)} mm"
+// The same creases, with every length multiplied alike.
+pub fn Pattern.at_size(self, percent: Percent) -> Pattern {
+  spec factor = F64(percent) / 100.0
+  claim identical((result.width, result.length), (@width * factor, @length * factor))
+  claim identical(result.edge, @edge.map(corner => corner * factor))
+  claim result.marks.size == @marks.size and every i, mark in @marks {
+    identical(result.marks[i], Mark { ..mark, from: mark.from * factor, to: mark.to * factor })
+  }
+
+  scale = scale_of(percent)
+  Pattern {
+    width: @width * scale,
+    length: @length * scale,
+    edge: @edge.map(corner => corner * scale),
+    marks: @marks.map(mark => Mark { ..mark, from: mark.from * scale, to: mark.to * scale }),
+  }
+}
+
+// At 100% it's rounded up, so that paper of this size is large enough. At any other size it's to
+// the nearest millimeter, which README.md asks the owner about.
+pub fn Pattern.size_text(self, percent: Percent) -> Text {
+  if percent == 100 {
+    return "{@width.ceil().to_fixed(0)} × {@length.ceil().to_fixed(0)} mm"
+  }
+
+  "{Length(@width).mm_at(percent)} × {Length(@length).mm_at(percent)} mm"
 }

@@ -100,3 +100,8 @@ test "every outline is convex, and reaches all four sides of the sheet" {
     expect xs.min() == 0.0 and xs.max() == 68.0 and ys.min() == 0.0 and ys.max() == 200.0
   }
 }
+
+test "a pattern at 100% is just as it was" (sketch: Sketch, pleats: FewPleats, outline: Outline) {
+  pattern = Pattern(Sheet(sketch.profile(), pleats, 100, 150), outline)
+  expect pattern.at_size(100) == pattern
+}

@@ -2,7 +2,8 @@
 import icons { Icon }
 import ./design { Design, max_depth_mm }
 import ./sheet { max_pleats, max_width_mm, min_width_mm }
-import ./spans { Span, fit_depth, max_depth_tenths }
+import ./size { Length, tenths_text }
+import ./spans { Depth, Span, fit_depth, max_depth_tenths }
 import ./studio
 import ./warnings { Warnings }
 
@@ -13,6 +14,7 @@ pub view PleatsPanel() {
     <header><h2 id="pleats-title">"Pleats"</h2></header>
     <Slider
       label="Number"
+      reading="{@design.pleats}"
       low={1}
       high={max_pleats}
       amount={@design.pleats}
@@ -20,7 +22,7 @@ pub view PleatsPanel() {
     />
     <Slider
       label="Depth"
-      unit=" mm"
+      reading={depth_text(@design.depth_mm * 10)}
       low={1}
       high={max_depth_mm}
       amount={@design.depth_mm}
@@ -28,7 +30,7 @@ pub view PleatsPanel() {
     />
     <Slider
       label="Spread"
-      unit=" mm"
+      reading="{Length(F64(@design.width_mm)).mm_at(@design.size)} mm"
       low={min_width_mm}
       high={max_width_mm}
       amount={@design.width_mm}
@@ -40,7 +42,12 @@ pub view PleatsPanel() {
   </section>
 }
 
-view Slider(label: Str, unit: Str = "", low: Int, high: Int, amount: Int, on.slide: Int) {
+fn depth_text(depth: Depth) -> Text {
+  tenths_text(Length(F64(depth) / 10.0).tenths_at(studio.current.size))
+}
+
+// The slider's own numbers are at 100%, and its reading is at her size.
+view Slider(label: Str, reading: Str, low: Int, high: Int, amount: Int, on.slide: Int) {
   <div class="slider">
     <label for="slider-{label}">{label}</label>
     <input
@@ -49,10 +56,11 @@ view Slider(label: Str, unit: Str = "", low: Int, high: Int, amount: Int, on.sli
       min={low}
       max={high}
       value={amount}
+      aria-valuetext={reading}
       on.input={on.slide(value)}
       on.change={studio.commit()}
     />
-    <span class="number" aria-hidden="true">"{amount}{unit}"</span>
+    <span class="number" aria-hidden="true">{reading}</span>
   </div>
 }
 
@@ -68,7 +76,7 @@ view DepthNote() {
     if studio.tightest_spans.first() is some(span) {
       <Icon name={icons.triangle_alert}/>
       <span>
-        <strong>"The pleats are held to {studio.sheet.depth_mm().to_fixed(1)} mm."</strong>
+        <strong>"The pleats are held to {depth_text(studio.sheet.depth)}."</strong>
         " Any deeper, and {collision(studio.sheet.spans, span)}."
         " {remedy(studio.sheet.spans, span)}"
       </span>
@@ -76,7 +84,7 @@ view DepthNote() {
       <Icon name={icons.check}/>
       <span>
         <strong>"The zigzags stay clear."</strong>
-        " This profile has room for pleats {(F64(@room) / 10.0).to_fixed(1)} mm deep."
+        " This profile has room for pleats {depth_text(@room)} deep."
       </span>
     }
   </p>

@@ -61,7 +61,7 @@ view Sizes() {
     <p>"The sheet fits one page at full size."</p>
   } else {
     <fieldset>
-      <legend>"The sheet is {studio.pattern.size_text()}. Print it:"</legend>
+      <legend>"The sheet is {studio.pattern.size_text(100)}. Print it:"</legend>
       <label>
         <input
           type="radio"
@@ -139,7 +139,7 @@ pub view Printout() {
 }
 
 fn caption(page: Tile) -> Text {
-  size = "{studio.pattern.size_text()}, at {@percent}%. Gather to {@spread_mm} mm across."
+  size = "{studio.pattern.size_text(100)}, at {@percent}%. Gather to {@spread_mm} mm across."
   if @pages.size == 1 { return size }
   "{size} Row {page.top / paging.page_length + 1}, column {page.left / paging.page_width + 1}."
 }

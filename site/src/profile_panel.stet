@@ -6,6 +6,7 @@ import ./form { Form }
 import ./paths
 import ./polygon
 import ./profile { Profile, board_height, board_width, max_points }
+import ./size { Length, SizePercent }
 import ./studio
 
 pub view ProfilePanel() {
@@ -25,7 +26,7 @@ pub view ProfilePanel() {
     <Board profile={@profile}/>
     <p id="board-hint" class="muted">
       if studio.selected is some(index) {
-        "{name_of(@profile, index)} {position_of(@profile, index)}"
+        "{name_of(@profile, index)} {position_of(@profile, index, studio.current.size)}"
       } else if @profile.points.size == max_points {
         "Drag a point. The line has all the {max_points} that it can take."
       } else {
@@ -108,9 +109,14 @@ fn name_of(profile: Profile, index: Int) -> Text {
   if profile.is_bend(index) { "Bend {index}" } else if index == 0 { "The start" } else { "The end" }
 }
 
-fn position_of(profile: Profile, index: Int) -> Text {
+fn position_of(profile: Profile, index: Int, size: SizePercent) -> Text {
   point = profile.points[index]
-  position = "is at ({point.x}, {point.y}) mm"
+  var position = "is at ({point.x}, {point.y}) mm"
+  if size != 100 {
+    (x, y) = (Length(F64(point.x)).mm_at(size), Length(F64(point.y)).mm_at(size))
+    position += " on the board, or ({x}, {y}) mm at {size}%"
+  }
+
   if not profile.is_bend(index) { return "{position}." }
   "{position}, and turns {profile.degrees_at(index).abs().to_fixed(0)}°."
 }
@@ -128,7 +134,7 @@ fn pleats_from_the_side(form: Form) -> Text {
   facets.map(corners => paths.closed(corners)).join("")
 }
 
-// The squares are a centimeter across.
+// The squares are a centimeter across at 100%.
 fn grid() -> Text {
   var path = ""
   for x in 0..=board_width by 10 { path += "M{x},0V{board_height}" }

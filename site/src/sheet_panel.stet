@@ -9,6 +9,10 @@ import ./printing { PrintButton }
 import ./studio
 import ./svg_file { svg_of }
 
+fn save_svg() {
+  Files.download(File([svg_of(studio.pattern.at_size(studio.current.size)).text()], "pleats.svg"))
+}
+
 pub view SheetPanel() {
   live pattern = studio.pattern
   live margin = max(@pattern.width, @pattern.length) * 0.06
@@ -48,7 +52,7 @@ pub view SheetPanel() {
           </g>
         </svg>
       </Zoomable>
-      <p id="sheet-size" class="number">{@pattern.size_text()}</p>
+      <p id="sheet-size" class="number">{@pattern.size_text(studio.current.size)}</p>
       <ul class="legend">
         <li class="ridge">{@pattern.count(:ridge).with_noun("ridge fold", "ridge folds")}</li>
         <li class="valley">{@pattern.count(:valley).with_noun("valley fold", "valley folds")}</li>
@@ -56,10 +60,7 @@ pub view SheetPanel() {
     </div>
     <div class="row">
       <PrintButton/>
-      <button
-        class="small"
-        on.click={Files.download(File([svg_of(@pattern).text()], "pleats.svg"))}
-      >
+      <button class="small" on.click={save_svg()}>
         <Icon name={icons.download}/>"Save as SVG"
       </button>
     </div>

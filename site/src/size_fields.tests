@@ -54,3 +54,38 @@ test "an old link, save or entry opens at 100%, and every cut of a link at 125% 
     expect tab.has_text(css("body"), "That link is damaged") == (size < text.size)
   }
 }
+
+test "at 200% the Vault's lengths are doubled, and its board, sliders and drawings stay" {
+  tab = open_tab("/")
+  drawings = ["#board .line", "#board .pleats", "#board .grid", "#pattern .ridge", "#form .shadow"]
+  before = drawings.map(path => tab.attribute(css(path), "d") else panic("{path} isn't drawn"))
+  expect tab.texts(css(".slider .number")) == ["7", "14.0 mm", "220 mm"]
+  enter(tab, "Size", "200")
+  for i, path in drawings { expect tab.attribute(css(path), "d") == before[i] }
+  expect tab.value("Depth") == "14" and tab.value("Spread") == "220"
+  expect tab.texts(css(".slider .number")) == ["7", "28.0 mm", "440 mm"]
+  expect tab.attribute("Depth", "aria-valuetext") == "28.0 mm"
+  expect tab.texts(css("#sheet-size")) == ["589 × 669 mm"]
+  expect tab.has_text(css("#depth-note"), "room for pleats 28.2 mm deep")
+  tab.click("Save as SVG")
+  expect tab.downloads()[0].text().contains(`width="589.29mm" height="668.78mm"`)
+
+  tab.type("Depth", "20")
+  expect tab.has_text(css("#depth-note"), "held to 28.2 mm.")
+  tab.focus("Bend 3")
+  expect tab.texts(css("#board-hint"))
+    == ["Bend 3 is at (120, 146) mm on the board, or (240, 292) mm at 200%, and turns 38°."]
+}
+
+test "the saved file's lines are at her size, and as wide and as dashed as ever" {
+  tab = open_tab("/?design=1_16_60_rectangle_gold_lying_unlit_0-0_0-50_30-50")
+  enter(tab, "Size", "25")
+  tab.click("Save as SVG")
+  expect tab.downloads()[0].text() == """
+    <svg xmlns="http://www.w3.org/2000/svg" width="17mm" height="20mm" viewBox="0 0 17 20" fill="none" stroke-width="0.3">
+      <path id="cut" stroke="black" d="M0,0 17,0 17,20 0,20Z"/>
+      <path id="ridges" stroke="#c23b22" d="M8.5,0 8.5,10.5M0,14.5 8.5,10.5M8.5,10.5 17,14.5"/>
+      <path id="valleys" stroke="#1f63ad" stroke-dasharray="1.6 1.1" d="M8.5,10.5 8.5,20"/>
+    </svg>
+    """
+}
