@@ -5,7 +5,7 @@ import ./samples { Sketch, extreme_profiles, profile_of }
 import ./sheet { PleatCount, Width }
 import ./spans { Depth }
 
-fn expect_like_plain(sheet: Sheet) {
+fn expect_like_plain(sheet: Sheet, percent: Percent) {
   plain = Plain {
     points: sheet.profile.points.map(point => vec2(F64(point.x), F64(point.y))),
     pleats: sheet.pleats,
@@ -15,7 +15,9 @@ fn expect_like_plain(sheet: Sheet) {
 
   // Half a hundredth is the figure's rounding, and the page rounds a zigzag's reach too.
   for first in 1..sheet.spans.size - 1 {
-    expect F64(hundredths_after(sheet, first)).is_near(plain.distance_after(first) * 100.0, 0.6)
+    expected = plain.distance_after(first) * F64(percent)
+    expect F64(hundredths_after(sheet, first, percent))
+      .is_near(expected, 0.5 + 0.1 * F64(percent) / 100.0)
   }
 }
 
@@ -41,16 +43,21 @@ test "each distance is that of a plain model, which measures across every strip"
   pleats: PleatCount,
   depth: Depth,
   width: Width,
+  percent: Percent,
 ) {
   for profile in [sketch.profile(), wave.profile()] {
-    expect_like_plain(Sheet(profile, pleats, depth, width))
+    for size in [100, percent] {
+      expect_like_plain(Sheet(profile, pleats, depth, width), size)
+    }
   }
 }
 
 test "the distances are those of the plain model at the limits" {
   for profile in extreme_profiles() {
     for (pleats, depth, width) in [(1, 1, 300), (1, 400, 300), (20, 1, 40), (20, 400, 40)] {
-      expect_like_plain(Sheet(profile, pleats, depth, width))
+      for size in [1, 100, 400] {
+        expect_like_plain(Sheet(profile, pleats, depth, width), size)
+      }
     }
   }
 }
@@ -62,13 +69,13 @@ test "none of what the warning suggests brings zigzags closer" (
   width: Width,
 ) {
   sheet = Sheet(wave.profile(), pleats, depth, width)
-  pair = find_close_pair(sheet) else return
+  pair = find_close_pair(sheet, 100) else return
   for eased in [
     Sheet(sheet.profile, max(pleats - 1, 1), depth, width),
     Sheet(sheet.profile, pleats, max(sheet.depth - 10, 1), width),
     Sheet(sheet.profile, pleats, depth, min(width + 10, 300)),
   ] {
-    expect hundredths_after(eased, pair.first) >= pair.hundredths
+    expect hundredths_after(eased, pair.first, 100) >= pair.hundredths
   }
 }
 
@@ -78,11 +85,11 @@ test "the closest pair is named, and the first of those that tie" {
     profile_of([(0, 0), (44, 4), (56, 4), (100, 8), (110, 8), (154, 12), (164, 12), (208, 16)])
 
   sheet = Sheet(stairs, 20, 20, 40)
-  expect hundredths_after(sheet, 1) < 100
-  expect hundredths_after(sheet, 3) == hundredths_after(sheet, 5)
-  expect find_close_pair(sheet)?.first == 3
+  expect hundredths_after(sheet, 1, 100) < 100
+  expect hundredths_after(sheet, 3, 100) == hundredths_after(sheet, 5, 100)
+  expect find_close_pair(sheet, 100)?.first == 3
 }
 
 test "a zigzag that's close to an end of the sheet isn't a pair" {
-  expect find_close_pair(Sheet(profile_of([(0, 0), (10, 0), (110, 4)]), 20, 400, 40)) is none
+  expect find_close_pair(Sheet(profile_of([(0, 0), (10, 0), (110, 4)]), 20, 400, 40), 100) is none
 }

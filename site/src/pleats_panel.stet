@@ -38,7 +38,7 @@ pub view PleatsPanel() {
     />
     // Unless the pleats are held, this note says that the zigzags stay clear.
     if studio.close_pair is none or not studio.tightest_spans.is_empty() { <DepthNote/> }
-    <Warnings/>
+    <Warnings percent={@design.size}/>
   </section>
 }
 

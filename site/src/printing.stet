@@ -46,7 +46,7 @@ pub view PrintButton() {
         <h2 id="print-title">"Fold it in paper"</h2>
         <Sizes/>
         <Steps/>
-        <Warnings id_prefix="print-"/>
+        <Warnings percent={@percent} id_prefix="print-"/>
         <footer>
           <button type="button" on.click={@is_choosing = false}>"Cancel"</button>
           <button class="primary" autofocus>"Print"</button>
@@ -75,6 +75,7 @@ view Sizes() {
         <input
           type="radio"
           name="size"
+          value="several"
           checked={@wants_full_size}
           on.change={@wants_full_size = true}
         />

@@ -14,8 +14,12 @@ fn expect_like_plain(ring: Profile, pleats: PleatCount, depth: Depth, width: Wid
     spread: F64(width),
   }
 
-  tenths = F64(tenths_between_ends(sheet))
+  tenths = F64(tenths_between_ends(sheet, 100))
   expect tenths.is_near(plain.distance_between_ends() * 10.0, 0.5 + 1e-6)
+  for percent in [7, 89, 400] {
+    expected = plain.distance_between_ends() * F64(percent) / 10.0
+    expect F64(tenths_between_ends(sheet, percent)).is_near(expected, 0.5 + 1e-4)
+  }
 
   // The form that she sees has each end within 0.1 mm of its place.
   for line in 0..=sheet.strips() {
@@ -39,7 +43,7 @@ test "the longest rings are measured as the plain model does, and match if they 
   corners: List<(Int, Int)> = [(240, 0), (240, 180), (0, 180), (0, 0)]
   ring = profile_of([(120, 0)] + corners + corners + corners + corners + [(120, 0)])
   expect_like_plain(ring, 20, 400, 300)
-  expect find_mismatch(Sheet(ring, 20, 400, 300), :rectangle) is none
+  expect find_mismatch(Sheet(ring, 20, 400, 300), :rectangle, 100) is none
 
   sharp = profile_of(List.filled_by(19, i => (i % 2 * 240, i * 9)) + [(0, 0)])
   expect_like_plain(sharp, 20, 400, 300)
@@ -48,8 +52,16 @@ test "the longest rings are measured as the plain model does, and match if they 
 test "ends are warned of at 1.0 mm, and not at 0.9" {
   // With three bends, each line's ends are the pleats' depth apart.
   triangle = profile_of([(120, 20), (40, 20), (120, 160), (200, 20), (120, 20)])
-  expect find_mismatch(Sheet(triangle, 6, 10, 190), :rectangle) == 10
-  expect find_mismatch(Sheet(triangle, 6, 9, 190), :rectangle) is none
+  expect find_mismatch(Sheet(triangle, 6, 10, 190), :rectangle, 100) == 10
+  expect find_mismatch(Sheet(triangle, 6, 9, 190), :rectangle, 100) is none
+}
+
+test "ends are measured at her size, and then rounded" {
+  // Its ends meet on a slant, which floats can't hold exactly.
+  triangle = profile_of([(70, 50), (40, 20), (200, 20), (160, 140), (70, 50)])
+  expect find_mismatch(Sheet(triangle, 6, 10, 190), :rectangle, 95) == 10
+  expect find_mismatch(Sheet(triangle, 6, 10, 190), :rectangle, 94) is none
+  expect find_mismatch(Sheet(triangle, 6, 3, 190), :rectangle, 400) == 12
 }
 
 test "the rounding of many sharp turns doesn't tip the figure" {
@@ -63,5 +75,5 @@ test "the rounding of many sharp turns doesn't tip the figure" {
 
   // Its ends are 2.53 mm apart.
   ring = line.with_inserted(line.points.size, line.points[0]) else panic("it closes")
-  expect find_mismatch(Sheet(ring, 1, 26, 40), :rectangle) == 25
+  expect find_mismatch(Sheet(ring, 1, 26, 40), :rectangle, 100) == 25
 }

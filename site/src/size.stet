@@ -25,6 +25,8 @@ pub fn Length.mm_at(self, percent: Percent) -> Int { @steps_at(percent, nm_per_m
 
 pub fn Length.tenths_at(self, percent: Percent) -> Int { @steps_at(percent, nm_per_mm / 10) }
 
+pub fn Length.hundredths_at(self, percent: Percent) -> Int { @steps_at(percent, nm_per_mm / 100) }
+
 // Scales first, and then rounds to the nearest step. A half goes up.
 fn Length.steps_at(self, percent: Percent, step_nm: Int) -> Int {
   require 1 <= step_nm <= nm_per_mm

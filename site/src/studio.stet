@@ -12,7 +12,6 @@ import ./link
 import ./pattern { Pattern }
 import ./presets { Preset, is_preset }
 import ./recipe
-import ./seam { find_mismatch }
 
 live saved = storage.slot("design", "")
 
@@ -41,8 +40,7 @@ pub live sheet = @current.sheet()
 pub live pattern = Pattern(@sheet, @current.outline)
 pub live finished_form = Form(@sheet, 1.0)
 pub live clash = find_clash(@finished_form, @current.outline)
-pub live close_pair = find_close_pair(@sheet)
-pub live mismatch_tenths = find_mismatch(@sheet, @current.outline)
+pub live close_pair = find_close_pair(@sheet, @current.size)
 pub live tightest_spans = @current.tightest_spans()
 
 fn read_plainly(text: Str) -> Text? { text }

@@ -1,26 +1,31 @@
 // What would waste her paper. These show under the sliders, and again before she prints.
 import icons { Icon }
+import ./closeness { find_close_pair }
+import ./seam { find_mismatch }
+import ./size { Percent, tenths_text }
 import ./studio
 
-// `id_prefix` tells the two sets apart.
-pub view Warnings(id_prefix: Literal = "") {
-  if studio.close_pair is some(pair) {
+// They're for a sheet of this size. `id_prefix` tells the two sets apart.
+pub view Warnings(percent: Percent, id_prefix: Literal = "") {
+  live size: Text = if percent == 100 { "full size" } else { "{percent}%" }
+
+  if find_close_pair(studio.sheet, percent) is some(pair) {
     <p id="{id_prefix}close-note" class="note limited" role="status">
       <Icon name={icons.triangle_alert}/>
       <span>
         <strong>
           "Zigzags {pair.first} and {pair.first + 1} are {(F64(pair.hundredths) / 100.0).to_fixed(2)} mm apart"
         </strong>
-        " at full size, which is too close to score. Try fewer or shallower pleats, or more spread."
+        " at {@size}, which is too close to score. Try fewer or shallower pleats, or more spread."
       </span>
     </p>
   }
-  if studio.mismatch_tenths is some(tenths) {
+  if find_mismatch(studio.sheet, studio.current.outline, percent) is some(tenths) {
     <p id="{id_prefix}seam-note" class="note limited" role="status">
       <Icon name={icons.triangle_alert}/>
       <span>
         <strong>"The ends don't match."</strong>
-        " They're {(F64(tenths) / 10.0).to_fixed(1)} mm apart, so they can't be taped."
+        " They're {tenths_text(tenths)} apart, so they can't be taped."
         " Give the ring an even number of bends, and ends that meet in the middle of a straight side."
       </span>
     </p>

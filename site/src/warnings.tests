@@ -1,5 +1,6 @@
 import test_tabs { css, open_tab }
 import ./presets { Preset }
+import ./reading { enter }
 
 with test_tabs
 
@@ -42,6 +43,20 @@ test "zigzags are warned of at 0.99 mm, and not at 1.00" {
   expect tab.count(css("#close-note")) == 0
 }
 
+const shallow_step = "/?design=7_7_220_rectangle_gold_lying_unlit_0-0_110-10_120-10_230-20"
+
+test "zigzags are measured at her size" {
+  tab = open_tab(shallow_step)
+  for size in ["100", "90"] {
+    enter(tab, "Size", size)
+    expect tab.count(css(".note")) == 1 and tab.has_text(css(".note"), "stay clear")
+  }
+
+  enter(tab, "Size", "89")
+  expect tab.has_text(css("#close-note"), "Zigzags 1 and 2 are 0.99 mm apart at 89%,")
+  expect not tab.screen().contains("stay clear")
+}
+
 fn ring(points: Str) -> Text { "/?design=6_10_190_rectangle_ivory_standing_lit_{points}" }
 
 const triangle = "120-20_40-20_120-160_200-20_120-20"
@@ -59,6 +74,12 @@ test "a ring with three bends is warned of, until it's opened or cut to a leaf" 
   expect tab.count(css("#seam-note")) == 1
   tab.click("Cut to a leaf")
   expect tab.count(css("#seam-note")) == 0
+}
+
+test "a ring's ends are measured at her size" {
+  tab = open_tab(ring(triangle))
+  enter(tab, "Size", "250")
+  expect tab.has_text(css("#seam-note"), "They're 25.0 mm apart")
 }
 
 test "a square is warned of if it closes at a corner, however far it's shown folded" {
@@ -82,6 +103,7 @@ test "the print dialog repeats each warning, and she can still print and save" {
   tab = open_tab(address)
   shown = tab.texts(css("#close-note, #seam-note, #clash-note"))
   tab.click("Print…")
+  tab.click(css("dialog input[value=several]"))
   expect shown.size == count and tab.texts(css("dialog .note")) == shown
   tab.click("Print")
   expect tab.count(css("dialog")) == 0
