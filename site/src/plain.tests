@@ -121,3 +121,15 @@ pub fn Plain.distance_between_ends(self) -> F64 {
   List.filled_by(2 * @pleats + 1, line => (@place(@spans(), line) - @place(0, line)).length()).max()
     else panic("no lines")
 }
+
+// The size of the box around every corner of the form.
+pub fn Plain.outside(self) -> Vec3<F64> {
+  var low = @place(0, 0), high = @place(0, 0)
+  for row in 0..=@spans() {
+    for line in 0..=2 * @pleats {
+      (low, high) = (low.min(@place(row, line)), high.max(@place(row, line)))
+    }
+  }
+
+  high - low
+}

@@ -35,4 +35,18 @@ fn Length.steps_at(self, percent: Percent, step_nm: Int) -> Int {
   (@nm * percent + 50 * step_nm) / (100 * step_nm)
 }
 
+// The largest size at which this length, as it's shown, is no more than a limit.
+pub fn Length.largest_size(self, limit_mm: Int) -> SizePercent? {
+  claim (result is none) == every size in 25..=400 { @mm_at(size) > limit_mm }
+  claim if result is some(found) {
+    @mm_at(found) <= limit_mm and every size in found + 1..=400 { @mm_at(size) > limit_mm }
+  }
+
+  for size in reverse min_size..=max_size {
+    if @mm_at(size) <= limit_mm { return size }
+  }
+
+  none
+}
+
 pub fn tenths_text(tenths: Int) -> Text { "{(F64(tenths) / 10.0).to_fixed(1)} mm" }

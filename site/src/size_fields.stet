@@ -1,7 +1,7 @@
-// The field that sets the design's size.
+// The fields that set the design's size, as a percentage or by how large it is when folded.
 import widgets/toasts
 import ./design { Design }
-import ./size { SizePercent, max_size, min_size, read_size }
+import ./size { Length, SizePercent, max_size, min_size, read_size }
 import ./studio
 
 fn set_size(size: SizePercent) { studio.change(Design { ..studio.current, size }) }
@@ -15,10 +15,31 @@ fn type_size(typed: Str) {
   set_size(size)
 }
 
+fn type_figure(label: Str, length: Length, typed: Str) {
+  mm = typed.trim().to_float() else return refuse("{label} has to be a number of millimeters.")
+  size = length.largest_size(mm.floor().to_int_clamped()) else return refuse(
+    "{label} can't be less than {length.mm_at(min_size)} mm, which is at {min_size}%."
+  )
+
+  set_size(size)
+}
+
 pub view SizeFields() {
   <div class="size-fields">
     <Field label="Size" unit="%" amount={studio.current.size} on.type={type_size(value)}/>
+    <Figure label="Folded width" length={studio.folded.width}/>
+    <Figure label="Folded height" length={studio.folded.height}/>
+    <Figure label="Folded spread" length={studio.folded.spread}/>
   </div>
+}
+
+view Figure(label: Str, length: Length) {
+  <Field
+    label={label}
+    unit="mm"
+    amount={length.mm_at(studio.current.size)}
+    on.type={type_figure(label, length, value)}
+  />
 }
 
 // Once its handler has run, the field shows `amount` again, whatever was typed.
@@ -33,7 +54,7 @@ view Field(label: Str, unit: Str, amount: Int, on.type: Text) {
         value="{amount}"
         on.change={on.type(value)}
       />
-      {unit}
+      <span>{unit}</span>
     </span>
   </label>
 }

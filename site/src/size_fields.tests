@@ -1,4 +1,4 @@
-import test_tabs { css, open_tab }
+import test_tabs { BrowserTab, css, open_tab }
 import ./reading { earlier_on, enter, pick_earlier }
 
 with test_tabs
@@ -88,4 +88,60 @@ test "the saved file's lines are at her size, and as wide and as dashed as ever"
       <path id="valleys" stroke="#1f63ad" stroke-dasharray="1.6 1.1" d="M8.5,10.5 8.5,20"/>
     </svg>
     """
+}
+
+// The size, and then the folded width, height and spread.
+fn figures_on(tab: BrowserTab) -> Text {
+  ["Size", "Folded width", "Folded height", "Folded spread"]
+    .map(field => tab.value(field))
+    .join(" ")
+}
+
+test "the folded size is of the uncut, finished form, however it's shown" {
+  tab = open_tab("/")
+  enter(tab, "Size", "200")
+  expect figures_on(tab) == "200 427 235 440"
+  tab.click("Cut to a leaf")
+  tab.type("How far it's folded", "30")
+  tab.click("Stand on end")
+  expect figures_on(tab) == "200 427 235 440"
+}
+
+test "she types the Lampshade's width, and gets the largest size that's no wider" {
+  tab = open_tab("/")
+  tab.click("Lampshade")
+  expect figures_on(tab) == "100 174 174 190"
+  tab.click("Stand on end")
+  expect figures_on(tab) == "100 174 174 190"
+  enter(tab, "Folded width", "300")
+  expect figures_on(tab) == "172 299 299 327"
+  enter(tab, "Folded width", "40")
+  expect tab.is_visible("Folded width can't be less than 44 mm, which is at 25%.")
+  expect figures_on(tab) == "172 299 299 327"
+  enter(tab, "Folded width", "wide")
+  expect tab.is_visible("Folded width has to be a number of millimeters.")
+  expect figures_on(tab) == "172 299 299 327"
+  enter(tab, "Folded width", "5000")
+  expect figures_on(tab) == "400 696 696 760"
+  tab.click("Undo")
+  expect figures_on(tab) == "172 299 299 327"
+}
+
+test "each figure can be typed, and it's the rounded figure that counts" {
+  // At 200%, the Vault is 427.3 mm wide. At 100%, it's 116 + 7 × 12 / 55.3 = 117.52 high.
+  (field, typed, expected) = each(
+    ("Folded width", "427", "200 427 235 440"),
+    ("Folded width", " 426.9 ", "199 425 234 438"),
+    ("Folded height", "235", "200 427 235 440"),
+    ("Folded spread", "55", "25 53 29 55"),
+    ("Folded spread", "99999999999999999999999", "400 855 470 880"),
+    ("Folded spread", "54", "100 214 118 220"),
+    ("Folded height", "-300", "100 214 118 220"),
+    ("Folded height", "", "100 214 118 220"),
+    ("Folded height", "NaN", "100 214 118 220"),
+  )
+
+  tab = open_tab("/")
+  enter(tab, field, typed)
+  expect figures_on(tab) == expected
 }

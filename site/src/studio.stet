@@ -7,6 +7,7 @@ import ./clash { find_clash }
 import ./closeness { find_close_pair }
 import ./design { Design }
 import ./earlier
+import ./folded { Folded }
 import ./form { Form }
 import ./link
 import ./pattern { Pattern }
@@ -39,6 +40,7 @@ pub live earlier_designs = earlier.read(@listed.value).designs
 pub live sheet = @current.sheet()
 pub live pattern = Pattern(@sheet, @current.outline)
 pub live finished_form = Form(@sheet, 1.0)
+pub live folded = Folded(@sheet)
 pub live clash = find_clash(@finished_form, @current.outline)
 pub live close_pair = find_close_pair(@sheet, @current.size)
 pub live tightest_spans = @current.tightest_spans()

@@ -1,0 +1,39 @@
+import vectors { vec3 }
+import ./form { Form }
+import ./plain { Plain }
+import ./reading { extent }
+import ./samples { Sketch, extreme_profiles }
+import ./sheet { PleatCount, Width }
+import ./spans { Depth }
+
+fn expect_like_plain(sheet: Sheet) {
+  plain = Plain {
+    points: sheet.profile.points.map(point => vec2(F64(point.x), F64(point.y))),
+    pleats: sheet.pleats,
+    depth: sheet.depth_mm(),
+    spread: F64(sheet.folded_width),
+  }
+
+  Folded { width, height, spread } = Folded(sheet)
+  measured = vec3(F64(width.nm), F64(height.nm), F64(spread.nm)) / 1e6
+  expect (measured - plain.outside()).length() < 1e-5
+
+  // The form that she sees has each corner within 0.1 mm of its place.
+  form = Form(sheet, 1.0)
+  expect (extent([form.side_view(0), form.side_view(1)]) - measured.xy()).length() < 0.2
+}
+
+test "the folded size is that of a plain model, which measures every corner" (
+  sketch: Sketch,
+  pleats: PleatCount,
+  depth: Depth,
+  width: Width,
+) {
+  expect_like_plain(Sheet(sketch.profile(), pleats, depth, width))
+}
+
+test "the folded size is that of the plain model at the limits" {
+  for profile in extreme_profiles() {
+    for depth in [1, 400] { expect_like_plain(Sheet(profile, 20, depth, 300)) }
+  }
+}
