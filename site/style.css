@@ -65,7 +65,7 @@
 
 /* Paper gets only the printout. */
 
-@page { size: portrait; margin: 10mm }
+@page { margin: 10mm }
 
 @media print {
   .app { display: none }

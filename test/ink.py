@@ -32,12 +32,13 @@ LINES = [
     ("blank", (52, 0), (52, 160)),
 ]
 
-# Its sheet is 306 by 840 mm, so its first pages are as large as a page gets, with long captions.
+# Its sheet is 306 by 840 mm, so it takes several pages of any paper, with long captions.
 LARGE_DESIGN = "2_14_300_rectangle_gold_lying_unlit_0-0_0-180_240-180_240-0_0-0"
 
 PIXELS_PER_MM = 96 / 25.4
 PIXEL_RATIO = 3
-PAPER_INCHES = {"A4": (8.27, 11.69), "US Letter": (8.5, 11)}
+PAPER_MM = {"A4": (210, 297), "US Letter": (215.9, 279.4), "A3": (297, 420), "Tabloid": (279.4, 431.8)}
+AREA_MM = {"A4": (185, 253), "US Letter": (191, 235), "A3": (272, 376), "Tabloid": (254, 388)}
 
 
 class Browser:
@@ -125,14 +126,16 @@ class Browser:
     def visit(self, design, size):
         self.show_as("screen")
         self.call("Emulation.setDeviceMetricsOverride",
-                  width=1280, height=1000, deviceScaleFactor=PIXEL_RATIO, mobile=False)
+                  width=1280, height=1100, deviceScaleFactor=PIXEL_RATIO, mobile=False)
         self.call("Page.navigate", url=f"{self.site}/?design={design}")
         self.wait_for("size => document.querySelector('#sheet-size')?.textContent == size", size)
 
-    def print_full_size(self):
+    def print_on(self, paper, choice):
+        self.show_as("screen")
         self.click("^Print…$")
-        self.click("^At full size")
-        self.run("() => { window.print = () => { window.wasPrinted = true } }")
+        self.click(f"^{paper}$")
+        self.click(f"^{choice}")
+        self.run("() => { window.wasPrinted = false; window.print = () => { window.wasPrinted = true } }")
         self.click("^Print$")
         self.wait_for("() => window.wasPrinted")
 
@@ -233,7 +236,7 @@ def check_printout(browser, percent, corners):
         assert f"at {percent}%" in captions[page], captions[page]
         assert captions[page].endswith("Solid red: ridge. Dashed blue: valley. Black: cut.")
         browser.run("page => document.querySelectorAll('figure')[page].scrollIntoView()", page)
-        box = browser.boxes("figure svg")[page]
+        box = browser.boxes("figure .area")[page]
         seen |= check_sheet(
             browser, f"On page {page + 1} at {percent}%",
             lambda x, y: (box["left"] + (x - left) * scale, box["top"] + (y - top) * scale), box,
@@ -241,33 +244,40 @@ def check_printout(browser, percent, corners):
     assert seen == set(LINES), f"At {percent}%, no page has {set(LINES) - seen}"
 
 
-def check_paper(browser, pages):
+def check_paper(browser, paper, pages):
     """A printout that overflowed would take more sheets of paper than it has pages."""
     browser.show_as("")
-    for name, (width, height) in PAPER_INCHES.items():
-        pdf = base64.b64decode(browser.call("Page.printToPDF", paperWidth=width, paperHeight=height)["data"])
-        sheets = len(re.findall(rb"/Type\s*/Page\b", pdf))
-        assert sheets == pages, f"{pages} pages took {sheets} sheets of {name}"
+    pdf = base64.b64decode(browser.call("Page.printToPDF", preferCSSPageSize=True)["data"])
+    sheets = re.findall(rb"/MediaBox\s*\[0 0 ([\d.]+) ([\d.]+)\]", pdf)
+    assert len(sheets) == pages, f"{pages} pages took {len(sheets)} sheets of {paper}"
+    for points in sheets:
+        size = [float(side) * 25.4 / 72 for side in points]
+        assert math.dist(size, PAPER_MM[paper]) < 0.5, f"A sheet of {paper} is {size} mm"
 
     # One that was too wide would be shrunk to fit, inside margins of 10 mm.
     browser.show_as("print")
-    assert all(box["right"] / PIXELS_PER_MM <= 190 for box in browser.boxes("figure svg"))
+    for box in browser.boxes("figure .area"):
+        area = (box["width"] / PIXELS_PER_MM, box["height"] / PIXELS_PER_MM)
+        assert math.dist(area, AREA_MM[paper]) < 0.05, f"The area on {paper} is {area} mm"
+        assert box["right"] / PIXELS_PER_MM <= PAPER_MM[paper][0] - 20
 
 
 def check(browser):
     browser.visit(DESIGN, "208 × 420 mm")
     check_screen(browser, "light")
     check_screen(browser, "dark")
-    check_printout(browser, 55, [(-1, -1)])
-    check_paper(browser, 1)
+    check_printout(browser, 59, [(-1 / 0.59, -1 / 0.59)])
+    check_paper(browser, "A4", 1)
 
-    browser.show_as("screen")
-    browser.print_full_size()
-    check_printout(browser, 100, [(-1, -1), (184, -1), (-1, 234), (184, 234)])
+    browser.print_on("A4", "At your size")
+    check_printout(browser, 100, [(-1, -1), (174, -1), (-1, 242), (174, 242)])
 
     browser.visit(LARGE_DESIGN, "306 × 840 mm")
-    browser.print_full_size()
-    check_paper(browser, 8)
+    for paper, pages in [("A4", 8), ("US Letter", 8), ("A3", 6), ("Tabloid", 6)]:
+        browser.print_on(paper, "At your size")
+        check_paper(browser, paper, pages)
+        browser.print_on(paper, "On one page")
+        check_paper(browser, paper, 1)
 
 
 class QuietFiles(http.server.SimpleHTTPRequestHandler):

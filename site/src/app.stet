@@ -2,7 +2,8 @@ import widgets/shortcuts
 import widgets/toasts
 import ./form_panel { FormPanel }
 import ./pleats_panel { PleatsPanel }
-import ./printing { Printout }
+import ./printing
+import ./printout { Printout }
 import ./profile_panel { ProfilePanel }
 import ./sheet_panel { SheetPanel }
 import ./toolbar { Actions, EarlierDesigns, Presets }
@@ -29,6 +30,6 @@ view Page() {
       </main>
       <toasts.ToastList/>
     </div>
-    <Printout/>
+    <Printout layout={printing.layout}/>
   </div>
 }

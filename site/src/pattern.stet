@@ -1,4 +1,5 @@
 // The crease pattern as it's drawn, in millimeters. The screen and the printer both show this.
+import vectors { vec2 }
 import ./creases { Crease, Fold, creases_of, is_interior, meeting }
 import ./outline { Outline }
 import ./paths
@@ -96,6 +97,26 @@ pub fn Pattern.at_size(self, percent: Percent) -> Pattern {
     marks: @marks.map(mark => Mark { ..mark, from: mark.from * scale, to: mark.to * scale }),
   }
 }
+
+// The same creases, after a quarter turn clockwise. On paper, y goes down.
+pub fn Pattern.turned(self) -> Pattern {
+  claim identical((result.width, result.length), (@length, @width))
+  claim identical(result.edge, @edge.map(corner => vec2(@length - corner.y, corner.x)))
+  claim result.marks.size == @marks.size and every i, mark in @marks {
+    result.marks[i].crease == mark.crease
+      and identical(result.marks[i].from, vec2(@length - mark.from.y, mark.from.x))
+      and identical(result.marks[i].to, vec2(@length - mark.to.y, mark.to.x))
+  }
+
+  Pattern {
+    width: @length,
+    length: @width,
+    edge: @edge.map(corner => @turn(corner)),
+    marks: @marks.map(mark => Mark { ..mark, from: @turn(mark.from), to: @turn(mark.to) }),
+  }
+}
+
+fn Pattern.turn(self, place: Flat) -> Flat { vec2(@length - place.y, place.x) }
 
 // At 100% it's rounded up, so that paper of this size is large enough. At any other size it's to
 // the nearest millimeter, which README.md asks the owner about.

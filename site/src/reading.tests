@@ -65,3 +65,21 @@ pub fn enter(tab: BrowserTab, field: Str, text: Str) {
   tab.type(field, text)
   tab.press("enter")
 }
+
+// Chooses her size on several pages, in the print dialog.
+pub fn choose_several(tab: BrowserTab) { tab.click(css("#choices input[value=several]")) }
+
+// The printout has the screen's lines, in this order, each moved as `place` says.
+pub fn expect_printed(tab: BrowserTab, place: fn(Corner) -> Corner) {
+  tab.set_printing(false)
+  shown = ["paper", "ridge", "valley"].map(class => path_at(tab, "#pattern .{class}"))
+  tab.set_printing(true)
+  for i, pieces in shown {
+    printed = path_at(tab, "#printed path:nth-child({i + 1})")
+    expect printed.map(piece => piece.size) == pieces.map(piece => piece.size)
+    for j, piece in pieces {
+      // Both are written to a hundredth of a millimeter.
+      for k, corner in piece { expect (printed[j][k] - place(corner)).length() < 0.02 }
+    }
+  }
+}

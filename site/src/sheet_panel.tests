@@ -1,7 +1,7 @@
 import test_tabs { css, open_tab }
 import vectors { vec2 }
 import ./polygon
-import ./reading { facets_on, path_at }
+import ./reading { expect_printed, facets_on, path_at }
 
 with test_tabs
 
@@ -67,8 +67,7 @@ test "a leaf is printed and saved just as it's shown" {
   for i, (class, id) in [("paper", "cut"), ("ridge", "ridges"), ("valley", "valleys")] {
     shown = tab.attribute(css("#pattern .{class}"), "d") else panic("there's no such path")
     expect saved[i + 1].contains("id=\"{id}\"") and saved[i + 1].contains(" d=\"{shown}\"")
-    tab.set_printing(true)
-    expect tab.attribute(css("#printed path:nth-child({i + 1})"), "d") == shown
-    tab.set_printing(false)
   }
+
+  expect_printed(tab, corner => corner * 0.62)
 }

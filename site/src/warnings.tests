@@ -1,6 +1,6 @@
 import test_tabs { css, open_tab }
 import ./presets { Preset }
-import ./reading { enter }
+import ./reading { choose_several, enter }
 
 with test_tabs
 
@@ -57,6 +57,17 @@ test "zigzags are measured at her size" {
   expect not tab.screen().contains("stay clear")
 }
 
+test "the dialog alone warns of zigzags that are too close on one page" {
+  tab = open_tab(shallow_step)
+  tab.click("Print…")
+  tab.click("US Letter")
+  expect tab.is_checked("On one page, at 81%, turned")
+  expect tab.has_text(css("#print-close-note"), "Zigzags 1 and 2 are 0.90 mm apart at 81%,")
+  expect tab.count(css("#close-note")) == 0
+  tab.click("At your size, 100%, on 2 pages")
+  expect tab.count(css("dialog .note")) == 0
+}
+
 fn ring(points: Str) -> Text { "/?design=6_10_190_rectangle_ivory_standing_lit_{points}" }
 
 const triangle = "120-20_40-20_120-160_200-20_120-20"
@@ -80,6 +91,11 @@ test "a ring's ends are measured at her size" {
   tab = open_tab(ring(triangle))
   enter(tab, "Size", "250")
   expect tab.has_text(css("#seam-note"), "They're 25.0 mm apart")
+
+  // Its sheet is 482.5 mm long.
+  tab.click("Print…")
+  expect tab.is_checked("On one page, at 52%")
+  expect tab.has_text(css("#print-seam-note"), "They're 5.2 mm apart")
 }
 
 test "a square is warned of if it closes at a corner, however far it's shown folded" {
@@ -103,7 +119,8 @@ test "the print dialog repeats each warning, and she can still print and save" {
   tab = open_tab(address)
   shown = tab.texts(css("#close-note, #seam-note, #clash-note"))
   tab.click("Print…")
-  tab.click(css("dialog input[value=several]"))
+  tab.click("US Letter")
+  choose_several(tab)
   expect shown.size == count and tab.texts(css("dialog .note")) == shown
   tab.click("Print")
   expect tab.count(css("dialog")) == 0

@@ -1,0 +1,51 @@
+// The pages that the printer gets. They're hidden on the screen, and are all that shows on paper.
+import ./paging { Layout, Tile, border_mm }
+import ./paths
+import ./studio
+
+pub view Printout(layout: Layout) {
+  live paper = layout.paper
+  live drawn = layout.drawn(studio.pattern)
+
+  <div class="printout paper-{@paper.name}">
+    <svg class="definitions" aria-hidden="true">
+      <defs>
+        <g
+          id="printed"
+          fill="none"
+          stroke-width="0.3"
+          transform="translate({border_mm} {border_mm})"
+        >
+          <path stroke="black" d={paths.closed(@drawn.edge)}/>
+          <path stroke="#c23b22" d={@drawn.path(:ridge)}/>
+          <path stroke="#1f63ad" stroke-dasharray="1.6 1.1" d={@drawn.path(:valley)}/>
+        </g>
+      </defs>
+    </svg>
+    for i, tile in layout.tiles key i {
+      <figure>
+        <figcaption>
+          "{caption(layout, tile)} Solid red: ridge. Dashed blue: valley. Black: cut."
+        </figcaption>
+        <svg
+          class="area"
+          class.tile={layout.tiles.size > 1}
+          style.width="{@paper.across}mm"
+          style.height="{@paper.down}mm"
+          viewBox="{tile.left(@paper)} {tile.top(@paper)} {@paper.across} {@paper.down}"
+        >
+          <use href="#printed"/>
+        </svg>
+      </figure>
+    }
+  </div>
+}
+
+fn caption(layout: Layout, tile: Tile) -> Text {
+  percent = layout.percent
+  size = "{studio.pattern.size_text(percent)}, at {percent}%."
+    + " Gather to {studio.folded.spread.mm_at(percent)} mm across."
+
+  if layout.tiles.size == 1 { return size }
+  "{size} Row {tile.row + 1}, column {tile.column + 1}."
+}

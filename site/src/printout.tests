@@ -1,0 +1,88 @@
+import test_tabs { BoundingBox, BrowserTab, css, open_tab }
+import vectors { vec2 }
+import ./reading { choose_several, expect_printed }
+
+with test_tabs
+
+fn view_box(tab: BrowserTab, page: Int) -> Text? {
+  tab.attribute(css("figure:nth-of-type({page}) .area"), "viewBox")
+}
+
+fn to_mm(pixels: F64) -> F64 { pixels * 25.4 / 96.0 }
+
+fn printed_mm(tab: BrowserTab) -> F64 {
+  to_mm(tab.bounding_box(css("figure:first-of-type .area")).width)
+}
+
+test "paper gets only the pattern, shrunk to one page by as much as it says" {
+  tab = open_tab("/")
+  expect tab.is_visible("Pleats from a Profile") and not tab.is_visible(css("figure"))
+  tab.set_printing(true)
+  expect not tab.is_visible("Pleats from a Profile")
+  expect tab.texts(css("figcaption")) == [
+    "183 × 207 mm, at 62%. Gather to 136 mm across. Solid red: ridge. Dashed blue: valley. Black: cut.",
+  ]
+  expect view_box(tab, 1) == "0 0 185 253" and printed_mm(tab).is_near(185.0, 0.05)
+  expect_printed(tab, corner => corner * 0.62)
+}
+
+test "at full size, the pattern is spread over pages that join" {
+  tab = open_tab("/")
+  tab.click("Print…")
+  expect tab.is_checked("On one page, at 62%")
+  tab.click("At your size, 100%, on 4 pages")
+  tab.click("Print")
+  expect tab.count(css("dialog")) == 0
+  tab.set_printing(true)
+  expect [1, 2, 3, 4].map(page => view_box(tab, page) else "")
+    == ["0 0 185 253", "175 0 185 253", "0 243 185 253", "175 243 185 253"]
+  expect tab.texts(css("figcaption"))[1]
+    .starts_with("295 × 335 mm, at 100%. Gather to 220 mm across. Row 1, column 2.")
+  expect printed_mm(tab).is_near(185.0, 0.05)
+}
+
+test "each kind of line is printed as the caption says" {
+  tab = open_tab("/?design=1_16_60_rectangle_gold_lying_unlit_0-0_0-50_30-50")
+  tab.set_printing(true)
+  expect tab.has_text(css("figcaption"), "Solid red: ridge. Dashed blue: valley. Black: cut.")
+  for (marks, data) in [
+    ("[stroke='#c23b22']:not([stroke-dasharray])", "M34,0 34,42M0,58 34,42M34,42 68,58"),
+    ("[stroke='#1f63ad'][stroke-dasharray='1.6 1.1']", "M34,42 34,80"),
+    ("[stroke='black']:not([stroke-dasharray])", "M0,0 68,0 68,80 0,80Z"),
+  ] {
+    expect tab.attribute(css("#printed {marks}"), "d") == data
+  }
+}
+
+test "every page shows the pattern at full size, moved along to its own part" {
+  // The sheet is 208 by 420 mm.
+  tab = open_tab("/?design=1_40_192_rectangle_gold_lying_unlit_0-0_0-180_240-180")
+  tab.click("Print…")
+  tab.click("At your size, 100%, on 4 pages")
+  tab.click("Print")
+  tab.set_printing(true)
+  (frames, patterns) =
+    (tab.bounding_boxes(css("figure .area")), tab.bounding_boxes(css("figure use")))
+  expect frames.size == 4 and patterns.size == 4
+  for i, (left, top) in [(1.0, 1.0), (-174.0, 1.0), (1.0, -242.0), (-174.0, -242.0)] {
+    BoundingBox { x, y, width, height } = patterns[i]
+    expect to_mm(width).is_near(208.0, 0.05) and to_mm(height).is_near(420.0, 0.05)
+    expect to_mm(x - frames[i].x).is_near(left, 0.05) and to_mm(y - frames[i].y).is_near(top, 0.05)
+  }
+}
+
+test "a turned pattern has its top edge on the right, and the same lines at any size" {
+  tab = open_tab("/?design=5_12_160_rectangle_gold_lying_unlit_0-0_0-50_134-50")
+  expect_printed(tab, corner => vec2(184.0 - corner.y, corner.x) * 0.99)
+  expect tab.attribute(css("#printed"), "stroke-width") == "0.3"
+  expect tab.attribute(css("#printed [stroke-dasharray]"), "stroke-dasharray") == "1.6 1.1"
+}
+
+test "the second page's area starts 175 mm to the right of the first's" {
+  tab = open_tab("/?design=5_12_160_rectangle_gold_lying_unlit_0-0_184-0")
+  tab.click("Print…")
+  choose_several(tab)
+  tab.click("Print")
+  expect_printed(tab, corner => corner)
+  expect [1, 2].map(page => view_box(tab, page) else "") == ["0 0 185 253", "175 0 185 253"]
+}
