@@ -22,6 +22,7 @@ import time
 # One pleat and one right angle, worked out by hand. Each strip is 40 mm deep and 96 across, so 104
 # wide, and the zigzag reaches 20 mm each way.
 DESIGN = "1_40_192_rectangle_gold_lying_unlit_0-0_0-180_240-180"
+SHEET_LENGTH = 420
 EDGE = [(0, 0), (104, 0), (208, 0), (208, 200), (208, 420), (104, 420), (0, 420), (0, 200)]
 LINES = [
     ("solid red", (104, 0), (104, 160)),
@@ -226,21 +227,24 @@ def check_screen(browser, scheme):
         assert found == expected, f"The {scheme} legend shows a {kind} as {found}"
 
 
-def check_printout(browser, percent, corners):
-    """`corners` has the place on the sheet where each page begins, in millimeters."""
+def check_printout(browser, percent, corners, is_turned=False):
+    """`corners` has where each page's area starts, in millimeters from the border's top left."""
+    def to_window(x, y):
+        if is_turned:
+            x, y = SHEET_LENGTH - y, x
+        return (box["left"] + (x * percent / 100 + 1 - left) * PIXELS_PER_MM,
+                box["top"] + (y * percent / 100 + 1 - top) * PIXELS_PER_MM)
+
     browser.show_as("print")
     captions = browser.run("() => [...document.querySelectorAll('figcaption')].map(c => c.innerText)")
     assert len(captions) == len(corners), captions
-    scale, seen = PIXELS_PER_MM * percent / 100, set()
+    seen = set()
     for page, (left, top) in enumerate(corners):
         assert f"at {percent}%" in captions[page], captions[page]
         assert captions[page].endswith("Solid red: ridge. Dashed blue: valley. Black: cut.")
         browser.run("page => document.querySelectorAll('figure')[page].scrollIntoView()", page)
         box = browser.boxes("figure .area")[page]
-        seen |= check_sheet(
-            browser, f"On page {page + 1} at {percent}%",
-            lambda x, y: (box["left"] + (x - left) * scale, box["top"] + (y - top) * scale), box,
-        )
+        seen |= check_sheet(browser, f"On page {page + 1} at {percent}%", to_window, box)
     assert seen == set(LINES), f"At {percent}%, no page has {set(LINES) - seen}"
 
 
@@ -266,14 +270,18 @@ def check(browser):
     browser.visit(DESIGN, "208 × 420 mm")
     check_screen(browser, "light")
     check_screen(browser, "dark")
-    check_printout(browser, 59, [(-1 / 0.59, -1 / 0.59)])
+    check_printout(browser, 59, [(0, 0)])
     check_paper(browser, "A4", 1)
 
     browser.print_on("A4", "At your size")
-    check_printout(browser, 100, [(-1, -1), (174, -1), (-1, 242), (174, 242)])
+    check_printout(browser, 100, [(0, 0), (175, 0), (350, 0)], is_turned=True)
+
+    browser.visit(DESIGN.replace("unlit", "unlit_size150"), "312 × 630 mm")
+    browser.print_on("A4", "At your size")
+    check_printout(browser, 150, [(left, top) for top in (0, 243, 486) for left in (0, 175)])
 
     browser.visit(LARGE_DESIGN, "306 × 840 mm")
-    for paper, pages in [("A4", 8), ("US Letter", 8), ("A3", 6), ("Tabloid", 6)]:
+    for paper, pages in [("A4", 8), ("US Letter", 8), ("A3", 4), ("Tabloid", 4)]:
         browser.print_on(paper, "At your size")
         check_paper(browser, paper, pages)
         browser.print_on(paper, "On one page")

@@ -1,5 +1,7 @@
 // Lays a pattern out on printed pages.
+import vectors { vec2 }
 import ./pattern { Pattern }
+import ./polygon { Corner }
 import ./size { Length, Percent, SizePercent }
 import ./spans { nm_per_mm }
 
@@ -14,6 +16,7 @@ pub table PaperSize | label: Str  | across: Int | down: Int {
 // The pattern takes up this much more than the sheet all round, so that its edge isn't cut in half.
 pub const border_mm = 1
 pub const overlap_mm = 10
+pub const max_pages = 100
 
 // A length in nanometers times a percentage is exact, and has this many units to a millimeter.
 const per_mm = nm_per_mm * 100
@@ -26,12 +29,20 @@ pub fn Tile.left(self, paper: PaperSize) -> Int { @column * (paper.across - over
 
 pub fn Tile.top(self, paper: PaperSize) -> Int { @row * (paper.down - overlap_mm) }
 
+// The top left and bottom right of a page's area, measured from the sheet's corner.
+fn Tile.area(self, paper: PaperSize) -> (Corner, Corner) {
+  (left, top) = (@left(paper) - border_mm, @top(paper) - border_mm)
+  (vec2(F64(left), F64(top)), vec2(F64(left + paper.across), F64(top + paper.down)))
+}
+
 // The tiles come a row at a time.
 pub data Layout { paper: PaperSize, percent: Percent, is_turned: Bool, tiles: List<Tile> }
 
 // The pattern as it lies on the pages, inside its border.
-pub fn Layout.drawn(self, pattern: Pattern) -> Pattern {
-  if @is_turned { pattern.at_size(@percent).turned() } else { pattern.at_size(@percent) }
+pub fn Layout.drawn(self, pattern: Pattern) -> Pattern { drawn(pattern, @percent, @is_turned) }
+
+fn drawn(pattern: Pattern, percent: Percent, is_turned: Bool) -> Pattern {
+  if is_turned { pattern.at_size(percent).turned() } else { pattern.at_size(percent) }
 }
 
 // The sheet's size across and down the pages, at 100%.
@@ -75,14 +86,42 @@ fn fitting_percent(extent: (Length, Length), paper: PaperSize) -> Int {
   )
 }
 
+// At her size, however many pages that takes.
 pub fn on_several_pages(pattern: Pattern, paper: PaperSize, size: SizePercent) -> Layout {
-  (across, down) = extent(pattern, false)
-  var tiles = List<Tile>()
-  for row in 0..pages_along(down, size, paper.down) {
-    for column in 0..pages_along(across, size, paper.across) { tiles.push(Tile { row, column }) }
+  claim result.paper == paper and result.percent == size
+  claim result.tiles == tiles_of(pattern, paper, size, result.is_turned)
+  claim result.is_turned
+    == (tiles_of(pattern, paper, size, true).size < tiles_of(pattern, paper, size, false).size)
+
+  (upright, turned) = (tiles_of(pattern, paper, size, false), tiles_of(pattern, paper, size, true))
+  is_turned = turned.size < upright.size
+  Layout { paper, percent: size, is_turned, tiles: if is_turned { turned } else { upright } }
+}
+
+fn tiles_of(pattern: Pattern, paper: PaperSize, size: SizePercent, is_turned: Bool) -> List<Tile> {
+  (across, down) = extent(pattern, is_turned)
+  (rows, columns) = (pages_along(down, size, paper.down), pages_along(across, size, paper.across))
+  tiles_over(drawn(pattern, size, is_turned).edge, rows, columns, paper)
+}
+
+// The pages of a grid that hold some of what's inside this edge.
+fn tiles_over(edge: [Corner], rows: Int, columns: Int, paper: PaperSize) -> List<Tile> {
+  claim every tile: Tile {
+    result.has(tile)
+      == (0 <= tile.row < rows
+        and 0 <= tile.column < columns
+        and not polygon.shuts_out(edge, tile.area(paper)))
   }
 
-  Layout { paper, percent: size, is_turned: false, tiles }
+  var tiles = List<Tile>()
+  for row in 0..rows {
+    for column in 0..columns {
+      tile = Tile { row, column }
+      if not polygon.shuts_out(edge, tile.area(paper)) { tiles.push(tile) }
+    }
+  }
+
+  tiles
 }
 
 // The fewest pages in a line that cover a length, when each has an area this long.
@@ -96,3 +135,28 @@ fn pages_along(length: Length, percent: Percent, area_mm: Int) -> Int {
 }
 
 spec fn joined_mm(pages: Int, area_mm: Int) -> Int { pages * area_mm - (pages - 1) * 10 }
+
+// What the printer gets. `wants_several` is whether she has chosen her size over one page.
+pub fn to_print(
+  pattern: Pattern,
+  paper: PaperSize,
+  size: SizePercent,
+  wants_several: Bool,
+) -> Layout {
+  spec one = on_one_page(pattern, paper, size)
+  spec several = on_several_pages(pattern, paper, size)
+  claim result
+    == if wants_several and one.percent < size and several.tiles.size <= 100 {
+      several
+    } else {
+      one
+    }
+
+  // She never gets another paper, a larger size, or over a hundred pages.
+  claim result.paper == paper and result.percent <= size and result.tiles.size <= 100
+
+  one_page = on_one_page(pattern, paper, size)
+  if not wants_several or one_page.percent == size { return one_page }
+  several_pages = on_several_pages(pattern, paper, size)
+  if several_pages.tiles.size <= max_pages { several_pages } else { one_page }
+}

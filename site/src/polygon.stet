@@ -63,6 +63,23 @@ pub fn segment_within(from: Corner, to: Corner, edge: [Corner]) -> (Corner, Corn
   (start, end)
 }
 
+// Whether a box, given by its least and greatest corners, is all beyond one side of a polygon that's
+// `wound`. If a box overlaps the polygon's bounds, that's the only way for it to miss the polygon.
+pub fn shuts_out(edge: [Corner], box: (Corner, Corner)) -> Bool {
+  (low, high) = box
+  for i, corner in edge {
+    side = edge[(i + 1) % edge.size] - corner
+    innermost = Corner {
+      x: if side.y > 0.0 { low.x } else { high.x },
+      y: if side.x > 0.0 { high.y } else { low.y },
+    }
+
+    if side.cross(innermost - corner) <= 0.0 { return true }
+  }
+
+  false
+}
+
 // Whether a point is inside a polygon that's `wound`, and not on its edge.
 pub spec fn is_inside(point: Corner, edge: [Corner]) -> Bool {
   every i, corner in edge {

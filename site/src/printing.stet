@@ -2,7 +2,7 @@
 import icons { Icon }
 import storage
 import widgets/dialog
-import ./paging { Layout, PaperSize }
+import ./paging { Layout, PaperSize, max_pages }
 import ./studio
 import ./warnings { Warnings }
 
@@ -13,12 +13,9 @@ live saved_paper = storage.slot("paper", "a4")
 live paper = PaperSize.from_name(@saved_paper.value) else PaperSize.a4
 
 live size = studio.current.size
-live one_page = paging.on_one_page(studio.pattern, @paper, @size)
-live several_pages = paging.on_several_pages(studio.pattern, @paper, @size)
-live fits_one_page = @one_page.percent == @size
 
 // What the printer will get.
-pub live layout = if @wants_several and not @fits_one_page { @several_pages } else { @one_page }
+pub live layout = paging.to_print(studio.pattern, @paper, @size, @wants_several)
 
 // An open dialog would be printed in place of the page.
 action print() {
@@ -68,7 +65,11 @@ view Papers() {
 }
 
 view Sizes() {
-  if @fits_one_page {
+  live one_page = paging.on_one_page(studio.pattern, @paper, @size)
+  live several_pages = paging.on_several_pages(studio.pattern, @paper, @size)
+  live is_too_many = @several_pages.tiles.size > max_pages
+
+  if @one_page.percent == @size {
     <p id="fit-note">"The sheet fits one page at {@size}%{turn_of(@one_page)}."</p>
   } else {
     <fieldset id="choices">
@@ -77,7 +78,7 @@ view Sizes() {
         <input
           type="radio"
           name="size"
-          checked={not @wants_several}
+          checked={@layout == @one_page}
           on.change={@wants_several = false}
         />
         "On one page, at {@one_page.percent}%{turn_of(@one_page)}"
@@ -87,11 +88,15 @@ view Sizes() {
           type="radio"
           name="size"
           value="several"
-          checked={@wants_several}
+          checked={@layout != @one_page}
+          disabled={@is_too_many}
           on.change={@wants_several = true}
         />
         "At your size, {@size}%, on {@several_pages.tiles.size} pages{turn_of(@several_pages)}"
       </label>
+      if @is_too_many {
+        <p class="muted">"That's over {max_pages} pages. Try larger paper, or a smaller size."</p>
+      }
     </fieldset>
   }
 }

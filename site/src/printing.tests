@@ -76,3 +76,28 @@ test "a sheet of 200 by 183 mm just fits A4, turned, and one that's a millimeter
   tab.click("Print…")
   expect choices_on(tab) == ["On one page, at 99%, turned", "At your size, 100%, on 2 pages"]
 }
+
+test "the Lampshade is turned to take 3 pages, but not to take one" {
+  tab = open_tab("/")
+  tab.click("Lampshade")
+  tab.click("Print…")
+  expect choices_on(tab) == ["On one page, at 47%", "At your size, 100%, on 3 pages, turned"]
+}
+
+test "over a hundred pages are counted but not allowed, even if she chose them on other paper" {
+  tab = open_tab("/?design=20_40_300_rectangle_gold_lying_unlit_0-0_240-0")
+  enter(tab, "Size", "400")
+  tab.click("Print…")
+  expect choices_on(tab) == ["On one page, at 15%, turned", "At your size, 400%, on 152 pages"]
+  expect tab.is_disabled("At your size, 400%, on 152 pages")
+  expect tab.is_visible("That's over 100 pages. Try larger paper, or a smaller size.")
+  tab.click("A3")
+  tab.click("At your size, 400%, on 72 pages, turned")
+  expect tab.count(css("figure")) == 72
+  tab.click("A4")
+  expect tab.is_checked("On one page, at 15%, turned")
+  tab.click("Print")
+  tab.set_printing(true)
+  [caption] = tab.texts(css("figcaption")) else panic("one page should be printed")
+  expect caption.starts_with("244 × 36 mm, at 15%.")
+}

@@ -1,6 +1,6 @@
 import test_tabs { BoundingBox, BrowserTab, css, open_tab }
 import vectors { vec2 }
-import ./reading { choose_several, expect_printed }
+import ./reading { choose_several, enter, expect_printed }
 
 with test_tabs
 
@@ -54,19 +54,24 @@ test "each kind of line is printed as the caption says" {
   }
 }
 
-test "every page shows the pattern at full size, moved along to its own part" {
-  // The sheet is 208 by 420 mm.
+test "every page shows the pattern at her size, moved along to its own part" {
+  // The sheet is 208 by 420 mm. It takes a row of 3 pages turned, or 3 rows of 2 at 150%.
+  (size, columns, pages, expected) =
+    each(("100", 3, 3, vec2(420.0, 208.0)), ("150", 2, 6, vec2(312.0, 630.0)))
+
   tab = open_tab("/?design=1_40_192_rectangle_gold_lying_unlit_0-0_0-180_240-180")
+  enter(tab, "Size", size)
   tab.click("Print…")
-  tab.click("At your size, 100%, on 4 pages")
+  choose_several(tab)
   tab.click("Print")
   tab.set_printing(true)
   (frames, patterns) =
     (tab.bounding_boxes(css("figure .area")), tab.bounding_boxes(css("figure use")))
-  expect frames.size == 4 and patterns.size == 4
-  for i, (left, top) in [(1.0, 1.0), (-174.0, 1.0), (1.0, -242.0), (-174.0, -242.0)] {
+  expect frames.size == pages and patterns.size == pages
+  for i in 0..pages {
     BoundingBox { x, y, width, height } = patterns[i]
-    expect to_mm(width).is_near(208.0, 0.05) and to_mm(height).is_near(420.0, 0.05)
+    (left, top) = (F64(1 - i % columns * 175), F64(1 - i / columns * 243))
+    expect to_mm(width).is_near(expected.x, 0.05) and to_mm(height).is_near(expected.y, 0.05)
     expect to_mm(x - frames[i].x).is_near(left, 0.05) and to_mm(y - frames[i].y).is_near(top, 0.05)
   }
 }
@@ -85,4 +90,37 @@ test "the second page's area starts 175 mm to the right of the first's" {
   tab.click("Print")
   expect_printed(tab, corner => corner)
   expect [1, 2].map(page => view_box(tab, page) else "") == ["0 0 185 253", "175 0 185 253"]
+}
+
+// Each page's row and column, as in "2,3".
+fn pages_on(tab: BrowserTab) -> Text {
+  var places = List<Text>()
+  for caption in tab.texts(css("figcaption")) {
+    rest = caption.cut_text("Row ").1 else panic("the caption has no row")
+    places.push(rest.cut('.').0.replace(", column ", ","))
+  }
+
+  places.join(" ")
+}
+
+test "the Leaf at 300% leaves out the pages beside its tip" {
+  tab = open_tab("/")
+  tab.click("Leaf")
+  enter(tab, "Size", "300")
+  tab.click("Print…")
+  tab.click("At your size, 300%, on 10 pages")
+  tab.click("Print")
+  tab.set_printing(true)
+  expect pages_on(tab) == "1,1 1,2 1,3 2,1 2,2 2,3 3,1 3,2 3,3 4,2"
+  expect view_box(tab, 10) == "175 729 185 253"
+}
+
+test "the Vault at 200% is printed in 3 rows of 4" {
+  tab = open_tab("/")
+  enter(tab, "Size", "200")
+  tab.click("Print…")
+  choose_several(tab)
+  tab.click("Print")
+  expect_printed(tab, corner => corner * 2.0)
+  expect pages_on(tab) == "1,1 1,2 1,3 1,4 2,1 2,2 2,3 2,4 3,1 3,2 3,3 3,4"
 }

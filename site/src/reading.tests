@@ -78,8 +78,8 @@ pub fn expect_printed(tab: BrowserTab, place: fn(Corner) -> Corner) {
     printed = path_at(tab, "#printed path:nth-child({i + 1})")
     expect printed.map(piece => piece.size) == pieces.map(piece => piece.size)
     for j, piece in pieces {
-      // Both are written to a hundredth of a millimeter.
-      for k, corner in piece { expect (printed[j][k] - place(corner)).length() < 0.02 }
+      // Both are written to a hundredth of a millimeter, and the tests go up to 200%.
+      for k, corner in piece { expect (printed[j][k] - place(corner)).length() < 0.025 }
     }
   }
 }
