@@ -164,6 +164,8 @@ def ink_of(colors):
         return "red"
     if any(blue > 150 and blue - red > 80 for red, _, blue in colors):
         return "blue"
+    if any(green > 120 and green - max(red, blue) > 50 for red, green, blue in colors):
+        return "green"
     return "black" if any(max(color) < 110 for color in colors) else None
 
 
@@ -190,18 +192,24 @@ def points_on(start, end, margin):
     ]
 
 
-def check_sheet(browser, where, to_window, box):
+def check_sheet(browser, where, to_window, box, targets=()):
     """Checks what's inside the box of each line, and returns those that it saw."""
     def is_in_box(spots):
         return all(box["left"] + 1 < x < box["right"] - 1 and box["top"] + 1 < y < box["bottom"] - 1
                    for x, y in spots)
+
+    # A target lies under the pattern, so it shows between a valley's dashes.
+    def ink_at(spots, colors):
+        is_on_target = any(one["left"] - 1 < x < one["right"] + 1 and one["top"] - 1 < y < one["bottom"] + 1
+                           for one in targets for x, y in spots)
+        return None if is_on_target and ink_of(colors) == "green" else ink_of(colors)
 
     # Other lines meet each one at its ends, so those are left out.
     parts = {line: list(filter(is_in_box, points_on(to_window(*line[1]), to_window(*line[2]), 6)))
              for line in LINES}
     parts = {line: points for line, points in parts.items() if len(points) >= 30}
     for line, colors in zip(parts, browser.colors_along(list(parts.values()))):
-        found = described([ink_of(near) for near in colors])
+        found = described(list(map(ink_at, parts[line], colors)))
         assert found == line[0], f"{where}, {line[1]} to {line[2]} is {found}, and not {line[0]}"
     return set(parts)
 
@@ -227,6 +235,26 @@ def check_screen(browser, scheme):
         assert found == expected, f"The {scheme} legend shows a {kind} as {found}"
 
 
+def check_guides(browser, page, area, targets, is_joined):
+    """The bar, the trim line and the targets have to show, in an ink that the pattern doesn't use."""
+    def inks_along(start, end):
+        return [ink_of(near) for near in browser.colors_along([points_on(start, end, 1)])[0]]
+
+    bar = browser.boxes(".bar")[page]
+    middle = bar["top"] + bar["height"] / 2
+    inks = inks_along((bar["left"] - 3, middle), (bar["right"] + 6, middle))
+    assert abs(inks.count("green") - 50 * PIXELS_PER_MM) <= 1, f"Page {page + 1} has no bar of 50 mm"
+
+    right = area["right"] + 1.5  # Any nearer would catch the creases that run to the edge.
+    trim = inks_along((right, area["top"]), (right, area["bottom"]))
+    assert set(trim) == ({"green", None} if is_joined else {None}), f"Page {page + 1} is trimmed on {set(trim)}"
+
+    assert len(targets) >= 2 if is_joined else not targets
+    for box in targets:
+        middle = box["top"] + box["height"] / 2
+        assert "green" in inks_along((box["left"], middle), (box["right"], middle))
+
+
 def check_printout(browser, percent, corners, is_turned=False):
     """`corners` has where each page's area starts, in millimeters from the border's top left."""
     def to_window(x, y):
@@ -244,7 +272,9 @@ def check_printout(browser, percent, corners, is_turned=False):
         assert captions[page].endswith("Solid red: ridge. Dashed blue: valley. Black: cut.")
         browser.run("page => document.querySelectorAll('figure')[page].scrollIntoView()", page)
         box = browser.boxes("figure .area")[page]
-        seen |= check_sheet(browser, f"On page {page + 1} at {percent}%", to_window, box)
+        targets = browser.boxes(f"figure:nth-of-type({page + 1}) .target")
+        seen |= check_sheet(browser, f"On page {page + 1} at {percent}%", to_window, box, targets)
+        check_guides(browser, page, box, targets, is_joined=len(corners) > 1)
     assert seen == set(LINES), f"At {percent}%, no page has {set(LINES) - seen}"
 
 

@@ -2,6 +2,8 @@
 import icons { Icon }
 import storage
 import widgets/dialog
+import ./folded { Folded }
+import ./page_map { PageMap }
 import ./paging { Layout, PaperSize, max_pages }
 import ./studio
 import ./warnings { Warnings }
@@ -31,13 +33,23 @@ pub view PrintButton() {
     <Icon name={icons.printer}/>"Print…"
   </button>
   if @is_choosing {
-    <dialog.Dialog aria-labelledby="print-title" on.close={@is_choosing = false}>
+    <dialog.Dialog
+      class="print-dialog"
+      aria-labelledby="print-title"
+      on.close={@is_choosing = false}
+    >
       <form on.submit={print()}>
         <h2 id="print-title">"Fold it in paper"</h2>
-        <Papers/>
-        <Sizes/>
-        <Steps/>
+        <div class="plan">
+          <div class="stack">
+            <Papers/>
+            <Sizes/>
+          </div>
+          <PageMap layout={@layout}/>
+        </div>
+        <FoldedSize/>
         <Warnings percent={@layout.percent} id_prefix="print-"/>
+        <Steps/>
         <footer>
           <button type="button" on.click={@is_choosing = false}>"Cancel"</button>
           <button class="primary" autofocus>"Print"</button>
@@ -105,11 +117,26 @@ fn turn_of(layout: Layout) -> Str {
   if layout.is_turned { ", turned" } else { "" }
 }
 
+view FoldedSize() {
+  Folded { width, height, spread } = studio.folded
+  percent = @layout.percent
+
+  <p id="printed-size">
+    "Folded at {percent}%, it's {width.mm_at(percent)} mm wide, {height.mm_at(percent)} mm high"
+    " and {spread.mm_at(percent)} mm in spread."
+  </p>
+}
+
 view Steps() {
   // The form only has its profile when the pleats are gathered this far.
   live spread_mm = studio.folded.spread.mm_at(@layout.percent)
 
   <ol class="steps">
+    if @layout.tiles.size > 1 {
+      <li>
+        "Trim each page on its green dots. Overlap it with its neighbors, holding them to the light so that their green circles land on each other, and glue them."
+      </li>
+    }
     <li>"Cut along the black edge, and score each line with an empty ballpoint."</li>
     <li>"Fold the straight lines into an accordion, both ways, and open it again."</li>
     <li>

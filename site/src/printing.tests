@@ -1,4 +1,4 @@
-import test_tabs { BrowserTab, css, open_tab }
+import test_tabs { BrowserTab, css, open_tab, role }
 import ./reading { choose_several, enter }
 
 with test_tabs
@@ -57,15 +57,18 @@ test "she can choose her paper when what's saved is damaged, and there's no room
   expect tab.is_checked("A3") and tab.is_checked("On one page, at 91%")
 }
 
-test "the Vault at 200% takes 12 pages, and the steps are for the size that's printed" {
+test "the Vault at 200% takes 12 pages, and the folded size and steps are for the size that's printed" {
   tab = open_tab("/")
   enter(tab, "Size", "200")
   tab.click("Print…")
   expect tab.is_visible("The sheet is 589 × 669 mm. Print it:")
   expect choices_on(tab) == ["On one page, at 62%", "At your size, 200%, on 12 pages"]
   expect tab.has_text(css(".steps"), "they're 136 mm across")
+  expect tab.is_visible("Folded at 62%, it's 132 mm wide, 73 mm high and 136 mm in spread.")
   choose_several(tab)
+  expect tab.is_visible("Folded at 200%, it's 427 mm wide, 235 mm high and 440 mm in spread.")
   expect tab.has_text(css(".steps"), "they're 440 mm across")
+  expect tab.texts(css(".steps li"))[0].starts_with("Trim each page on its green dots.")
 }
 
 test "a sheet of 200 by 183 mm just fits A4, turned, and one that's a millimeter longer doesn't" {
@@ -100,4 +103,31 @@ test "over a hundred pages are counted but not allowed, even if she chose them o
   tab.set_printing(true)
   [caption] = tab.texts(css("figcaption")) else panic("one page should be printed")
   expect caption.starts_with("244 × 36 mm, at 15%.")
+}
+
+test "the map has the pages that will be printed, over the sheet as it's turned" {
+  tab = open_tab("/?design=1_40_192_rectangle_gold_lying_unlit_0-0_0-180_240-180")
+  tab.click("Print…")
+  expect tab.count(css("#page-map rect")) == 1
+  expect tab.attribute(css("#page-map .paper"), "d") == "M0,0 122.72,0 122.72,247.8 0,247.8Z"
+  choose_several(tab)
+  expect tab.attribute(css("#page-map .paper"), "d") == "M420,0 420,208 0,208 0,0Z"
+  expect tab.attribute(role(:img, "A map of the sheet on 3 pages"), "viewBox") == "0 0 535 253"
+  for i, left in ["0", "175", "350"] {
+    page = css("#page-map rect:nth-of-type({i + 1})")
+    expect ["x", "y", "width", "height"].map(name => tab.attribute(page, name) else "")
+      == [left, "0", "185", "253"]
+  }
+}
+
+test "the dialog fits a phone, and opens with both the papers and Print in view" {
+  tab = open_tab("/")
+  tab.resize(360, 740)
+  tab.click("Print…")
+  expect not tab.overflows_horizontally(css("dialog"))
+  dialog = tab.bounding_box(css("dialog"))
+  expect dialog.width <= 360.0
+  for box in [tab.bounding_box("A4"), tab.bounding_box("Print")] {
+    expect dialog.y < box.y and box.y + box.height <= dialog.y + dialog.height
+  }
 }

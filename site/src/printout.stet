@@ -2,6 +2,7 @@
 import ./paging { Layout, Tile, border_mm }
 import ./paths
 import ./studio
+import ./targets { Target, target_radius_mm, targets_on }
 
 pub view Printout(layout: Layout) {
   live paper = layout.paper
@@ -27,6 +28,13 @@ pub view Printout(layout: Layout) {
         <figcaption>
           "{caption(layout, tile)} Solid red: ridge. Dashed blue: valley. Black: cut."
         </figcaption>
+        <p class="scale-check">
+          <svg class="bar" viewBox="0 0 50 2" preserveAspectRatio="none">
+            <rect width="50" height="2"/>
+          </svg>
+          "This bar should be 50 mm long."
+          if layout.tiles.size > 1 { " Trim on the green dots, and match the circles." }
+        </p>
         <svg
           class="area"
           class.tile={layout.tiles.size > 1}
@@ -34,11 +42,21 @@ pub view Printout(layout: Layout) {
           style.height="{@paper.down}mm"
           viewBox="{tile.left(@paper)} {tile.top(@paper)} {@paper.across} {@paper.down}"
         >
+          for j, target in targets_on(layout, tile) key j { <TargetMark target={target}/> }
           <use href="#printed"/>
         </svg>
       </figure>
     }
   </div>
+}
+
+view TargetMark(target: Target) {
+  live r = target_radius_mm
+
+  <g class="target" transform="translate({target.x} {target.y})">
+    <circle r={@r}/>
+    <path d="M{-@r},0H{@r}M0,{-@r}V{@r}"/>
+  </g>
 }
 
 fn caption(layout: Layout, tile: Tile) -> Text {

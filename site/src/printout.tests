@@ -1,5 +1,6 @@
 import test_tabs { BoundingBox, BrowserTab, css, open_tab }
 import vectors { vec2 }
+import ./polygon { Corner }
 import ./reading { choose_several, enter, expect_printed }
 
 with test_tabs
@@ -123,4 +124,48 @@ test "the Vault at 200% is printed in 3 rows of 4" {
   tab.click("Print")
   expect_printed(tab, corner => corner * 2.0)
   expect pages_on(tab) == "1,1 1,2 1,3 1,4 2,1 2,2 2,3 2,4 3,1 3,2 3,3 3,4"
+}
+
+test "one page has a bar of 50 mm, and nothing to trim or match" {
+  tab = open_tab("/")
+  tab.set_printing(true)
+  expect to_mm(tab.bounding_box(css(".bar rect")).width).is_near(50.0, 0.05)
+  expect tab.texts(css(".scale-check")) == ["This bar should be 50 mm long."]
+  expect tab.count(css(".tile, .target")) == 0
+}
+
+// Where each of a page's targets is, in millimeters from the corner of the pattern that it shows.
+fn targets_of(tab: BrowserTab, page: Int) -> List<Corner> {
+  figure = "figure:nth-of-type({page})"
+  (area, pattern) = (tab.bounding_box(css("{figure} .area")), tab.bounding_box(css("{figure} use")))
+  tab.bounding_boxes(css("{figure} .target circle")).map(box => {
+    expect area.x < box.x and box.x + box.width < area.x + area.width
+    expect area.y < box.y and box.y + box.height < area.y + area.height
+    vec2(to_mm(box.x - pattern.x), to_mm(box.y - pattern.y))
+  })
+}
+
+test "each two neighbors have two targets that land on each other, and there are no others" {
+  tab = open_tab("/")
+  tab.click("Leaf")
+  enter(tab, "Size", "300")
+  tab.click("Print…")
+  choose_several(tab)
+  tab.click("Print")
+  tab.set_printing(true)
+  expect tab.count(css(".bar")) == 10 and tab.count(css(".tile")) == 10
+
+  places = List.filled_by(9, i => (i / 3, i % 3)) + [(3, 1)]
+  targets = List.filled_by(10, i => targets_of(tab, i + 1))
+  for i, (row, column) in places {
+    var matched = 0
+    for j, other in places {
+      if i == j { continue }
+      shared = targets[i].count(a => targets[j].any(b => (a - b).length() < 0.05))
+      expect shared == if (row - other.0).abs() + (column - other.1).abs() == 1 { 2 } else { 0 }
+      matched += shared
+    }
+
+    expect matched == targets[i].size
+  }
 }
