@@ -21,8 +21,8 @@ pub const max_pages = 100
 // A length in nanometers times a percentage is exact, and has this many units to a millimeter.
 const per_mm = nm_per_mm * 100
 
-// One page's place among the others, counting from 0.
-pub data Tile { row: Int, column: Int }
+// One page's place among the others, counting from 0. No Length takes 300 pages at any size.
+pub data Tile { row: Int, column: Int } where 0 <= row < 300 and 0 <= column < 300
 
 // Where a page's area starts, in millimeters from the border's top left.
 pub fn Tile.left(self, paper: PaperSize) -> Int { @column * (paper.across - overlap_mm) }
@@ -160,3 +160,34 @@ pub fn to_print(
   several_pages = on_several_pages(pattern, paper, size)
   if several_pages.tiles.size <= max_pages { several_pages } else { one_page }
 }
+
+// Take any square millimeter of the pattern or its border, counting from the border's top left.
+// It's in the area of a page that's printed, or else of one that has none of the cut sheet.
+pub proof fn nothing_is_missing(
+  pattern: Pattern,
+  paper: PaperSize,
+  size: SizePercent,
+  x: u16,
+  y: u16,
+) {
+  spec layout = on_several_pages(pattern, paper, size)
+  spec sheet = extent(pattern, layout.is_turned)
+
+  require not holds(x, sheet.0, size), not holds(y, sheet.1, size)
+
+  claim any tile: Tile {
+    0 <= x - tile.left(paper) < paper.across
+      and 0 <= y - tile.top(paper) < paper.down
+      and (layout.tiles.has(tile)
+        or polygon.shuts_out(layout.drawn(pattern).edge, tile.area(paper)))
+  }
+
+  spec tile = Tile { row: page_with(y, paper.down), column: page_with(x, paper.across) }
+  prove 0 <= x - tile.left(paper) < paper.across and 0 <= y - tile.top(paper) < paper.down
+  prove 0 <= tile.row < pages_along(sheet.1, size, paper.down)
+  prove 0 <= tile.column < pages_along(sheet.0, size, paper.across)
+  prove layout.tiles.has(tile) or polygon.shuts_out(layout.drawn(pattern).edge, tile.area(paper))
+}
+
+// The first page in a line whose area has this millimeter.
+spec fn page_with(mm: u16, area_mm: Int) -> u16 { u16(max(Int(mm) - 10, 0) / (area_mm - 10)) }

@@ -1,6 +1,8 @@
 // Convex polygons in a plane, given by their corners in either direction.
 import vectors { Vec2 }
 
+part proofs/polygon
+
 pub type Corner = Vec2<F64>
 
 // It's positive if the corners turn from x toward y.
@@ -63,21 +65,51 @@ pub fn segment_within(from: Corner, to: Corner, edge: [Corner]) -> (Corner, Corn
   (start, end)
 }
 
-// Whether a box, given by its least and greatest corners, is all beyond one side of a polygon that's
-// `wound`. If a box overlaps the polygon's bounds, that's the only way for it to miss the polygon.
+// Whether a box, given by its least and greatest corners, is all beyond one side of a polygon
+// that's `wound`. If a box overlaps the polygon's bounds, that's the only way for it to miss the
+// polygon.
 pub fn shuts_out(edge: [Corner], box: (Corner, Corner)) -> Bool {
-  (low, high) = box
-  for i, corner in edge {
-    side = edge[(i + 1) % edge.size] - corner
-    innermost = Corner {
-      x: if side.y > 0.0 { low.x } else { high.x },
-      y: if side.x > 0.0 { high.y } else { low.y },
-    }
+  claim result == any i, corner in edge { is_beyond(box, corner, edge[(i + 1) % edge.size]) }
 
-    if side.cross(innermost - corner) <= 0.0 { return true }
+  for i, corner in edge {
+    if is_beyond(box, corner, edge[(i + 1) % edge.size]) { return true }
   }
 
   false
+}
+
+fn is_beyond(box: (Corner, Corner), from: Corner, to: Corner) -> Bool {
+  (to - from).cross(innermost(box, to - from) - from) <= 0.0
+}
+
+// The corner of a box that's furthest toward the inside of a side that runs this way.
+fn innermost(box: (Corner, Corner), side: Corner) -> Corner {
+  Corner {
+    x: if side.y > 0.0 { box.0.x } else { box.1.x },
+    y: if side.x > 0.0 { box.1.y } else { box.0.y },
+  }
+}
+
+// No point of a box that's shut out is inside the polygon.
+pub proof fn shut_out_is_outside(edge: [Corner], box: (Corner, Corner), point: Corner) {
+  require every corner in edge { is_in_reach(corner) }, is_in_reach(box.0), is_in_reach(box.1)
+  require shuts_out(edge, box), is_in_box(point, box)
+  claim not is_inside(point, edge)
+
+  prove every i, corner in edge {
+    if is_beyond(box, corner, edge[(i + 1) % edge.size]) {
+      (edge[(i + 1) % edge.size] - corner).cross(point - corner) <= 0.0
+    }
+  } by {
+    is_innermost(box, corner, edge[(i + 1) % edge.size], point)
+  }
+}
+
+// This is 100 m, which is more than any pattern, and only serves to rule out infinities.
+spec fn is_in_reach(point: Corner) -> Bool { point.x.abs() <= 1e5 and point.y.abs() <= 1e5 }
+
+spec fn is_in_box(point: Corner, box: (Corner, Corner)) -> Bool {
+  box.0.x <= point.x <= box.1.x and box.0.y <= point.y <= box.1.y
 }
 
 // Whether a point is inside a polygon that's `wound`, and not on its edge.

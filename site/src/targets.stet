@@ -35,19 +35,23 @@ fn targets_between(one: Tile, other: Tile, paper: PaperSize) -> List<Target> {
 pub proof fn neighbors_share_targets(layout: Layout, one: Tile, other: Tile) {
   require layout.tiles.has(one), layout.tiles.has(other)
   require (one.row - other.row).abs() + (one.column - other.column).abs() == 1
-  claim any a in targets_on(layout, one) {
-    any b in targets_on(layout, one) {
-      (a.x - b.x).abs() + (a.y - b.y).abs() >= 100
-        and targets_on(layout, other).has(a)
-        and targets_on(layout, other).has(b)
-    }
+
+  spec shared = targets_between(one, other, layout.paper)
+  claim shared.size == 2
+    and (shared[0].x - shared[1].x).abs() + (shared[0].y - shared[1].y).abs() >= 100
+  claim every target in shared {
+    targets_on(layout, one).has(target) and targets_on(layout, other).has(target)
   }
+
+  prove shared == targets_between(other, one, layout.paper)
 }
 
 // No target is cut off by the edge of its page's area.
 pub proof fn targets_are_whole(layout: Layout, tile: Tile) {
   claim every target in targets_on(layout, tile) {
     target_radius_mm < target.x - tile.left(layout.paper) < layout.paper.across - target_radius_mm
-      and target_radius_mm < target.y - tile.top(layout.paper) < layout.paper.down - target_radius_mm
+      and target_radius_mm
+        < target.y - tile.top(layout.paper)
+        < layout.paper.down - target_radius_mm
   }
 }
