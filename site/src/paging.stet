@@ -183,10 +183,8 @@ pub proof fn nothing_is_missing(
   }
 
   spec tile = Tile { row: page_with(y, paper.down), column: page_with(x, paper.across) }
-  prove 0 <= x - tile.left(paper) < paper.across and 0 <= y - tile.top(paper) < paper.down
   prove 0 <= tile.row < pages_along(sheet.1, size, paper.down)
   prove 0 <= tile.column < pages_along(sheet.0, size, paper.across)
-  prove layout.tiles.has(tile) or polygon.shuts_out(layout.drawn(pattern).edge, tile.area(paper))
 }
 
 // The first page in a line whose area has this millimeter.

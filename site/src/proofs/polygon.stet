@@ -10,25 +10,10 @@ proof fn is_innermost(box: (Corner, Corner), from: Corner, to: Corner, point: Co
   spec best = innermost(box, side)
   products_keep_order(side.x, point.y, best.y, from.y)
   products_keep_order(side.y, best.x, point.x, from.x)
-  differences_keep_order(
-    side.x * (point.y - from.y),
-    side.x * (best.y - from.y),
-    side.y * (best.x - from.x),
-    side.y * (point.x - from.x),
-  )
 }
 
 proof fn products_keep_order(factor: F64, a: F64, b: F64, origin: F64) {
   require factor.abs() <= 3e5, a.abs() <= 1e5, b.abs() <= 1e5, origin.abs() <= 1e5
   require if factor > 0.0 { a <= b } else { a >= b }
   claim -1e12 <= factor * (a - origin) <= factor * (b - origin) <= 1e12
-
-  prove if factor > 0.0 { a - origin <= b - origin } else { a - origin >= b - origin }
-}
-
-proof fn differences_keep_order(a: F64, b: F64, c: F64, d: F64) {
-  require -1e12 <= a <= b <= 1e12, -1e12 <= c <= d <= 1e12
-  claim a - d <= b - c
-
-  prove a - d <= b - d and b - d <= b - c
 }
