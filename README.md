@@ -50,7 +50,7 @@ The pattern takes up the sheet's exact size as printed, with a border of 1 mm al
 
 The pattern is turned a quarter turn clockwise only if that gives a larger size on one page, or fewer printed pages. The dialog has a map of the pages, and its folded size, steps and warnings are for the size that will be printed.
 
-Each page has a 50 mm bar for checking the printer, and a caption with the printed size. Pages that join also have their row and column, a dotted green line to trim along, and two green rings in each overlap that land on the neighbor's. Line widths and dashes are the same at every size.
+Each page has a 50 mm bar for checking the printer, and a caption with the printed size. Pages that join also have their row and column, a dotted green line to trim along, and two green circles in each overlap that land on the neighbor's. Line widths and dashes are the same at every size.
 
 ### Earlier designs
 
@@ -76,31 +76,36 @@ They come and go as you edit, change nothing, and don't stop you printing or sav
 |-|-|-|
 | At each interior meeting point, ridges and valleys differ by exactly two. | Four creases meet at every interior point, three of one kind and one of the other (`creases_of`). That's still so of the pattern's marks, at every such point that's strictly inside the cut edge (`Pattern.new`). | That each crease is marked the way that it folds in the model, and that there are as many pleats as were asked for. |
 | Every crease is in the pattern. | There's one crease wherever two facets share a side, and none elsewhere (`creases_of`). An uncut sheet marks each from end to end (`Pattern.new`). | Where the leaf's edge cuts a crease, and that one which only passes through the leaf is marked. |
-| Ridges and valleys are marked differently, and the sheet prints. | The one-page scale is the largest whole percentage, up to 100, that fits the printed area (`fitting_percent`). | All the rest: that the screen, the printout and the file have the pattern's lines, their colors and dashes, and that the pages join and fit A4 and US Letter. |
+| Ridges and valleys are marked differently, and the sheet prints. | Nothing. | That the screen, the printout and the file have the pattern's lines, their colors and dashes, and that each page comes out on one sheet of its paper, with a bar of 50 mm. |
+| Size and paper never change the shape. | A design has the same sheet at every size (`size_keeps_the_sheet`). Scaling a pattern multiplies every coordinate by one factor, and turning it is a quarter turn clockwise. Both keep every crease and its kind (`Pattern.at_size`, `Pattern.turned`). | That the printout and the file are scaled and turned by these, and that a pattern at 100% is unchanged. |
+| A typed figure gives the largest size that's no larger. | Given the length at 100%, the size is the largest from 25 to 400 whose figure is within the limit, and there's none just when none is (`Length.largest_size`). A length is scaled, and then rounded to the nearest step (`Length.steps_at`). | Measuring the folded size, which is compared with a plain model's, reading what's typed, and that each length that the page states is at her size. |
+| One page is as large as fits. | Given the sheet's size and the paper's area, it's at her size if that fits either way round with its border, and otherwise at the largest whole size that does. It's turned just when that size wouldn't fit unturned (`on_one_page`). | The four areas, and that the dialog and the caption give this size. |
+| Joined pages give the whole pattern. | The rows and columns are the fewest that cover it (`pages_along`). Each square millimeter of it is on a printed page, or on one that's found to be beyond the cut edge (`nothing_is_missing`), and such an area has no point inside that edge (`shut_out_is_outside`). It's turned just when that takes fewer pages (`on_several_pages`), and at most 100 are printed (`to_print`). Printed pages that are side by side, or one above the other, share two marks, and no mark is cut off (`neighbors_share_targets`, `targets_are_whole`). | That the area which is held up to the edge is the page's own, and that every empty page is left out. Both are compared with a plain model. Also that each page shows its part and its marks in place, neither stretched nor mirrored. |
 | Facets keep their size between the sheet and the model. | The model has a piece for every facet of the sheet (`Model.new`). Each side and diagonal is as long as on the sheet, to within 0.001 mm² in its square, at every stage of folding (`Facet`). | That each piece is all the paper that its facet has, cut or uncut, and that the picture shows the model. |
 | The paper doesn't tear. | All the facets that have a corner at a meeting point put it in the same place, to within 0.001 mm along each axis, at every stage of folding (`stays_joined`, `has_no_tears`). | That a leaf's facets add up to its outline. The claim leaves out the new corners that the cut makes. |
-| Zigzags never cross. | Along every pleat line, each zigzag stays at least 2 mm from every other, and from both ends of the uncut sheet (`rows_never_cross`). | Turning those positions into the drawing. How close they come side by side is only warned of. |
+| Zigzags never cross. | At 100%, along every pleat line, each zigzag stays at least 2 mm from every other, and from both ends of the uncut sheet (`rows_never_cross`). | Turning those positions into the drawing. How close they come side by side is only warned of. |
 | When they would, the pleats get shallower and the profile stays unchanged. | A design's sheet has that design's profile, at the depth that was asked for, or else at the last tenth of a millimeter that keeps those 2 mm (`Design.sheet`). Each span is as long as it's drawn, and each zigzag's reach follows from its turn, apart from rounding (`spans_of`). A form takes its profile from its sheet. | That the page shows this sheet, that the finished form passes within 0.1 mm of each point of the profile, and that it's as wide as was asked. |
-| Zigzags that are too close to score are warned of. | Given each pair's distance, a pair is found just when one is under 1.00 mm. It's the closest, and the first of any that tie (`find_close_pair`). | Measuring those distances, which are compared with a plain model's, and that the page shows the warning. |
-| A ring whose ends can't be taped is warned of. | Given the distance between the ends, it's reported just when the profile is a ring, the sheet isn't a leaf and it's 1.0 mm or more (`find_mismatch`). | Measuring that distance, which is compared with a plain model's, and that the page shows the warning. |
+| Zigzags that are too close to score are warned of. | Given each pair's distance at her size, a pair is found just when one is under 1.00 mm. It's the closest, and the first of any that tie (`find_close_pair`). | Measuring those distances, which are compared with a plain model's, and that the page shows the warning. |
+| A ring whose ends can't be taped is warned of. | Given the distance between the ends at her size, it's reported just when the profile is a ring, the sheet isn't a leaf and it's 1.0 mm or more (`find_mismatch`). | Measuring that distance, which is compared with a plain model's, and that the page shows the warning. |
 | Earlier designs are kept until ten are newer. | The list has at most ten designs, with no preset and no repeat (`Earlier`). Adding one that isn't a preset puts it first and keeps the others in order, and drops only the tenth, for a design that wasn't listed (`Earlier.add`). | Telling which designs are presets, when a design is added, and that the list is stored, shared between tabs and shown. A browser has no lock on its storage, so two tabs that save within a few milliseconds could lose an entry. |
 | A link that's cut short is refused. | Any cut of the text after `design=` is refused (`any_cut_is_refused`), and the whole text passes its check (`whole_link_is_read`). | That the design reads back as it was written, that the checksum catches a lost or changed character, and that the page copies this text and reports the damage. |
 
-It's also proved that the spans found to be tight are just those that hold the depth back, that a drag or a nudge moves no point but its own, and that measuring a profile and choosing its depth can't panic. Which point a drag takes, and where it goes, are only tested. The other proofs are about calls that return, so they don't rule out a panic in placing the creases or making the model. To bound the rounding, the proofs of size and joining rely on limits, such as that the side view stays within 7 m of the origin. Those that aren't proved are checked at run time.
+The tolerances in that table are at 100%. It's also proved that the spans found to be tight are just those that hold the depth back, that a drag or a nudge moves no point but its own, and that measuring a profile and choosing its depth can't panic. Which point a drag takes, and where it goes, are only tested. The other proofs are about calls that return, so they don't rule out a panic in placing the creases or making the model. To bound the rounding, the proofs of size and joining rely on limits, such as that the side view stays within 7 m of the origin. Those that aren't proved are checked at run time.
 
 No claim covers a view or a style sheet, so two checks stand between the proofs and what you see:
 
 - **A plain model** (site/src/plain.tests) shares no code with the page. For generated designs and those at the limits, the depth, every crease and every facet that the page draws have to match it. It covers the uncut, finished form from one camera.
-- **test/ink.py** reads the built page's pixels for one design, on a light and a dark screen and with the print styles. It also counts the sheets in a PDF. Nothing has been sent to a real printer.
+- **test/ink.py** reads the built page's pixels for one design, on a light and a dark screen and with the print styles. That covers one page, turned pages and pages at 150%. It also counts and measures the sheets in a PDF, on each paper. Nothing has been sent to a real printer.
 
 The warning that paper runs into itself, the order in which facets are painted, the controls and saving are only tested. The shading was mostly judged by eye.
 
 ## What the brief left open
 
 - **A lampshade is a ring that stands on end.** Straight, parallel pleats can't go round an upright axis and follow a curved side view unless their facets twist, which the brief rules out. So the profile is the shade's rim, and its ends are taped together.
-- **A profile has 2 to 20 points,** on a board of 240 × 180 mm, with neighbors at least 10 mm apart. A bend stays about 2° from straight, where its zigzag would be endless, and from doubling back. A dragged point goes to the nearest allowed place within 16 mm each way of the pointer, or else stays where it is. A point can't be removed if that would break these limits.
+- **A profile has 2 to 20 points,** on a board of 240 × 180 mm at 100%, with neighbors at least 10 mm apart. A bend stays about 2° from straight, where its zigzag would be endless, and from doubling back. A dragged point goes to the nearest allowed place within 16 mm each way of the pointer, or else stays where it is. A point can't be removed if that would break these limits.
 - **A line may cross itself.** The page then warns that the paper runs into itself, but changes nothing. A ring's ends may meet or lie flat on each other, and two ridges may touch. Other paper that lies flat on paper is warned of too. Only the finished form is checked, and not the stages on the way to it.
 - **Paper has no thickness here.**
+- **Ctrl+Z in a size field undoes the typing,** as in any text field. The Undo button takes back the size.
 
 ## The code
 
@@ -109,10 +114,10 @@ It's all in site/src, with each file's tests beside it. The longer proofs' steps
 | | |
 |-|-|
 | The rules, from line to creases | profile, editing, spans, sheet, creases, outline, pattern, closeness |
-| Folding and drawing in space | pose, form, clash, seam, model, camera, layers, shading, scene |
-| Designs, and what leaves the page | design, display, presets, recipe, link, earlier, paging, svg_file |
+| Folding and drawing in space | pose, form, clash, seam, folded, model, camera, layers, shading, scene |
+| Designs, and what leaves the page | design, display, size, presets, recipe, link, earlier, paging, targets, svg_file |
 | Geometry that they share | polygon, paths |
 | State | studio, board |
-| Views | app, toolbar, warnings, printing, and the four panels |
+| Views | app, toolbar, warnings, size_fields, printing, page_map, printout, and the four panels |
 
 It uses Stet's look, icons, dialog, toasts, shortcuts, undo, gestures and zoomable. The zoomable part shows the sheet but not the form, where a drag has to turn the camera and not pan a picture. The earlier designs are a row of buttons and not one of Stet's menus, so that she sees her design arrive there.
