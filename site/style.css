@@ -25,13 +25,14 @@
 .bench {
   display: grid;
   gap: 1.1rem 1.4rem;
-  grid-template: "profile" "form" "pleats" "sheet" / minmax(0, 1fr);
+  grid-template: "profile" "form" "size" "pleats" "sheet" / minmax(0, 1fr);
 }
 
 .profile-panel { grid-area: profile }
 .pleats-panel { grid-area: pleats }
 .form-panel { grid-area: form }
 .sheet-panel { grid-area: sheet }
+.size-fields { grid-area: size }
 
 .panel { display: flex; flex-direction: column; gap: 0.5rem; min-width: 0 }
 .panel > header { display: flex; align-items: center; justify-content: space-between; gap: 0.5rem; min-height: 2rem }
@@ -43,14 +44,14 @@
 .well > :first-child { position: absolute; inset: 0; width: 100%; height: 100% }
 
 @media (min-width: 44rem) {
-  .bench { grid-template: "profile pleats" "form sheet" minmax(32rem, auto) / minmax(0, 1fr) minmax(0, 1fr) }
+  .bench { grid-template: "profile pleats" "size size" "form sheet" minmax(32rem, auto) / minmax(0, 1fr) minmax(0, 1fr) }
 }
 
 @media (min-width: 68rem) {
   .app { min-height: 100dvh; padding: 1rem 1.5rem 1.25rem }
   .bench {
     flex: 1;
-    grid-template: "profile form sheet" auto "pleats form sheet" 1fr / minmax(0, 29fr) minmax(0, 44fr) minmax(0, 27fr);
+    grid-template: "profile form sheet" auto "pleats form sheet" 1fr "pleats size size" auto / minmax(0, 29fr) minmax(0, 44fr) minmax(0, 27fr);
   }
 }
 

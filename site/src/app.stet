@@ -6,6 +6,7 @@ import ./printing
 import ./printout { Printout }
 import ./profile_panel { ProfilePanel }
 import ./sheet_panel { SheetPanel }
+import ./size_fields { SizeFields }
 import ./toolbar { Actions, EarlierDesigns, Presets }
 
 view Page() {
@@ -26,6 +27,7 @@ view Page() {
         <ProfilePanel/>
         <PleatsPanel/>
         <FormPanel/>
+        <SizeFields/>
         <SheetPanel/>
       </main>
       <toasts.ToastList/>

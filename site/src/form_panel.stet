@@ -8,7 +8,6 @@ import ./form { Form }
 import ./model { Model }
 import ./scene { Scene, Shape, picture_radius }
 import ./shading
-import ./size_fields { SizeFields }
 import ./studio
 
 const degrees_per_pixel = 0.4
@@ -80,7 +79,6 @@ pub view FormPanel() {
       />
       <span aria-hidden="true">"Folded"</span>
     </div>
-    <SizeFields/>
   </section>
 }
 
