@@ -13,7 +13,7 @@ It's written in Stet, whose pages are experimental. It has been tried only in Ch
 
 The page does as each says until you decide.
 
-1. **Should the sheet's stated size be rounded up, or to the nearest millimeter?** It has always been rounded up, so that paper of that size is large enough: the Vault's 294.64 × 334.39 reads 295 × 335. But the ticket has 589.29 × 668.78 read 589 × 669, and also wants the same sheet as before at 100%. So it's rounded up at 100%, and to the nearest at any other size. One rule for both would be simpler, and would change either that 335 or that 589. Nothing is fitted to a page by this figure.
+1. **What should be drawn of a crease that's too short for its gaps?** Two gaps take 4 mm, but zigzags may come within 2 mm of each other, as the Vault's nearly do, and a small size or a leaf's edge leaves creases shorter still. Full gaps would wipe such a crease out. That breaks two older rules: that every crease is in the pattern, and that ridges and valleys differ by two at each meeting point. So where full gaps would leave under 0.1 mm, each of that crease's gaps is a third of its length. A crease that's only a little longer keeps its full gaps, and so is just a speck. A higher limit than 0.1 mm would make those easier to see, and would narrow more gaps.
 
 ## Using it
 
@@ -32,8 +32,18 @@ A design has a Size, a whole percentage from 25 to 400, which is saved, linked, 
 
 - Size multiplies every length alike, and never changes the shape. The board, the sliders' steps and the depth's 2 mm rule stay at 100%.
 - The lengths that the page states are at your size, and so is the saved SVG. Depths are to the nearest 0.1 mm. At any size but 100%, a selected point's place is given both on the board and at your size.
+- The sheet's stated size is rounded up to a whole millimeter at every size, on the screen, in the dialog and in the captions, so that paper of that size is large enough. A length that's exactly whole stays as it is.
 - The folded width and height are measured as on the board, over the outside of the uncut, finished form, whether it stands or lies. They and the spread are shown to the nearest millimeter, with halves going up.
 - Type over one of those three, and Size becomes the largest at which that figure, as it's shown, is no more than you typed. If there's none, or it isn't a number, the page says why and changes nothing. It does the same for a Size that isn't a whole number from 25 to 400.
+
+### Gaps at meeting points
+
+Four scores on one spot can wear through the paper. With this switch on, each crease stops 2 mm short of a meeting point that's inside the cut edge, measured along the crease. It starts off. Like your paper, it's remembered by the browser and shared by its tabs, and isn't part of a design.
+
+- A gap is 2 mm of real paper: at your size on the screen and in the SVG, and at the printed size on paper.
+- An end that's on the cut edge stays there, and a crease that runs on to the next page has no gap there.
+- No crease is lost. If its gaps would leave under 0.1 mm of it, each is a third of its length instead.
+- Gaps only take ink away. They don't change the cut edge, the counts of folds, the form, the depth, the warnings, the sheet's size, or the pages and their map.
 
 ### Printing
 
