@@ -118,12 +118,7 @@ pub fn Pattern.turned(self) -> Pattern {
 
 fn Pattern.turn(self, place: Flat) -> Flat { vec2(@length - place.y, place.x) }
 
-// At 100% it's rounded up, so that paper of this size is large enough. At any other size it's to
-// the nearest millimeter, which README.md asks the owner about.
+// It's rounded up, so that paper of this size is large enough.
 pub fn Pattern.size_text(self, percent: Percent) -> Text {
-  if percent == 100 {
-    return "{@width.ceil().to_fixed(0)} × {@length.ceil().to_fixed(0)} mm"
-  }
-
-  "{Length(@width).mm_at(percent)} × {Length(@length).mm_at(percent)} mm"
+  "{Length(@width).mm_to_hold(percent)} × {Length(@length).mm_to_hold(percent)} mm"
 }

@@ -28,7 +28,7 @@ test "the Vault's pages follow her paper, which is remembered and isn't part of 
   tab.click("Copy link")
   link = tab.copied() else panic("no link was copied")
   tab.click("Print…")
-  expect tab.is_checked("A4")
+  expect tab.is_checked("A4") and tab.is_visible("The sheet is 295 × 335 mm. Print it:")
   for (paper, percent, pages) in [
     ("A4", 62, 4), ("US Letter", 64, 4), ("A3", 91, 2), ("Tabloid", 85, 2),
   ] {
@@ -61,7 +61,7 @@ test "the Vault at 200% takes 12 pages, and the folded size and steps are for th
   tab = open_tab("/")
   enter(tab, "Size", "200")
   tab.click("Print…")
-  expect tab.is_visible("The sheet is 589 × 669 mm. Print it:")
+  expect tab.is_visible("The sheet is 590 × 669 mm. Print it:")
   expect choices_on(tab) == ["On one page, at 62%", "At your size, 200%, on 12 pages"]
   expect tab.has_text(css(".steps"), "they're 136 mm across")
   expect tab.is_visible("Folded at 62%, it's 132 mm wide, 73 mm high and 136 mm in spread.")
@@ -102,7 +102,7 @@ test "over a hundred pages are counted but not allowed, even if she chose them o
   tab.click("Print")
   tab.set_printing(true)
   [caption] = tab.texts(css("figcaption")) else panic("one page should be printed")
-  expect caption.starts_with("244 × 36 mm, at 15%.")
+  expect caption.starts_with("245 × 36 mm, at 15%.")
 }
 
 test "the map has the pages that will be printed, over the sheet as it's turned" {

@@ -21,7 +21,7 @@ test "paper gets only the pattern, shrunk to one page by as much as it says" {
   tab.set_printing(true)
   expect not tab.is_visible("Pleats from a Profile")
   expect tab.texts(css("figcaption")) == [
-    "183 × 207 mm, at 62%. Gather to 136 mm across. Solid red: ridge. Dashed blue: valley. Black: cut.",
+    "183 × 208 mm, at 62%. Gather to 136 mm across. Solid red: ridge. Dashed blue: valley. Black: cut.",
   ]
   expect view_box(tab, 1) == "0 0 185 253" and printed_mm(tab).is_near(185.0, 0.05)
   expect_printed(tab, corner => corner * 0.62)
@@ -124,6 +124,9 @@ test "the Vault at 200% is printed in 3 rows of 4" {
   tab.click("Print")
   expect_printed(tab, corner => corner * 2.0)
   expect pages_on(tab) == "1,1 1,2 1,3 1,4 2,1 2,2 2,3 2,4 3,1 3,2 3,3 3,4"
+  for caption in tab.texts(css("figcaption")) {
+    expect caption.starts_with("590 × 669 mm, at 200%.")
+  }
 }
 
 test "one page has a bar of 50 mm, and nothing to trim or match" {

@@ -1,7 +1,7 @@
 import test_tabs { css, open_tab }
 import vectors { vec2 }
 import ./polygon
-import ./reading { expect_printed, facets_on, path_at }
+import ./reading { enter, expect_printed, facets_on, path_at }
 
 with test_tabs
 
@@ -70,4 +70,18 @@ test "a leaf is printed and saved just as it's shown" {
   }
 
   expect_printed(tab, corner => corner * 0.62)
+}
+
+test "the sheet's size is rounded up, but a length that's exactly whole stays as it is" {
+  // The last sheet is 58 by 100 mm. In floats, that 58 and 100 × 1.1 are each a little over.
+  (design, size, expected) = each(
+    ("1_40_192_rectangle_gold_lying_unlit_0-0_0-180_240-180", "150", "312 × 630 mm"),
+    ("3_7_40_rectangle_gold_lying_unlit_0-0_100-0", "100", "58 × 100 mm"),
+    ("3_7_40_rectangle_gold_lying_unlit_0-0_100-0", "102", "60 × 102 mm"),
+    ("3_7_40_rectangle_gold_lying_unlit_0-0_100-0", "110", "64 × 110 mm"),
+  )
+
+  tab = open_tab("/?design={design}")
+  enter(tab, "Size", size)
+  expect tab.texts(css("#sheet-size")) == [expected]
 }

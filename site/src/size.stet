@@ -35,6 +35,13 @@ fn Length.steps_at(self, percent: Percent, step_nm: Int) -> Int {
   (@nm * percent + 50 * step_nm) / (100 * step_nm)
 }
 
+// The fewest whole millimeters that hold this length at a size.
+pub fn Length.mm_to_hold(self, percent: Percent) -> Int {
+  claim (result - 1) * 100_000_000 < @nm * percent <= result * 100_000_000
+
+  (@nm * percent).ceil_div(100 * nm_per_mm)
+}
+
 // The largest size at which this length, as it's shown, is no more than a limit.
 pub fn Length.largest_size(self, limit_mm: Int) -> SizePercent? {
   claim (result is none) == every size in 25..=400 { @mm_at(size) > limit_mm }

@@ -65,7 +65,7 @@ test "at 200% the Vault's lengths are doubled, and its board, sliders and drawin
   expect tab.value("Depth") == "14" and tab.value("Spread") == "220"
   expect tab.texts(css(".slider .number")) == ["7", "28.0 mm", "440 mm"]
   expect tab.attribute("Depth", "aria-valuetext") == "28.0 mm"
-  expect tab.texts(css("#sheet-size")) == ["589 × 669 mm"]
+  expect tab.texts(css("#sheet-size")) == ["590 × 669 mm"]
   expect tab.has_text(css("#depth-note"), "room for pleats 28.2 mm deep")
   tab.click("Save as SVG")
   expect tab.downloads()[0].text().contains(`width="589.29mm" height="668.78mm"`)
