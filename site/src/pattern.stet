@@ -1,6 +1,7 @@
 // The crease pattern as it's drawn, in millimeters. The screen and the printer both show this.
 import vectors { vec2 }
 import ./creases { Crease, Fold, creases_of, is_interior, meeting }
+import ./gaps { Gaps }
 import ./outline { Outline }
 import ./paths
 import ./polygon
@@ -78,6 +79,29 @@ pub fn Pattern.path(self, fold: Fold) -> Text {
     .filter(mark => mark.crease.fold == fold)
     .map(mark => paths.open([mark.from, mark.to]))
     .join("")
+}
+
+// The same creases, stopping short of the meeting points. It's still at 100%, but its gaps are for
+// the size that it will be drawn at.
+pub fn Pattern.with_gaps(self, sheet: Sheet, percent: Percent) -> Pattern {
+  Pattern {
+    ..self,
+    marks: @marks.map(mark => {
+      (from, to) = @gaps_of(mark.crease, sheet).shorten(mark.from, mark.to, percent)
+      Mark { ..mark, from, to }
+    }),
+  }
+}
+
+fn Pattern.gaps_of(self, crease: Crease, sheet: Sheet) -> Gaps {
+  Gaps { at_start: @has_meeting(crease.from, sheet), at_end: @has_meeting(crease.to, sheet) }
+}
+
+// Whether creases meet at this node, inside the cut edge.
+fn Pattern.has_meeting(self, node: Node, sheet: Sheet) -> Bool {
+  0 < node.row < sheet.spans.size
+    and 0 < node.line < sheet.strips()
+    and polygon.encloses(@edge, sheet.flat(node))
 }
 
 // The same creases, with every length multiplied alike.

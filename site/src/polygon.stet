@@ -65,6 +65,15 @@ pub fn segment_within(from: Corner, to: Corner, edge: [Corner]) -> (Corner, Corn
   (start, end)
 }
 
+// Whether a polygon that's `wound` has a point inside it, and not on its edge.
+pub fn encloses(edge: [Corner], point: Corner) -> Bool {
+  for i, corner in edge {
+    if not ((edge[(i + 1) % edge.size] - corner).cross(point - corner) > 0.0) { return false }
+  }
+
+  true
+}
+
 // Whether a box, given by its least and greatest corners, is all beyond one side of a polygon
 // that's `wound`. If a box overlaps the polygon's bounds, that's the only way for it to miss the
 // polygon.
