@@ -6,7 +6,7 @@ import ./targets { Target, target_radius_mm, targets_on }
 
 pub view Printout(layout: Layout) {
   live paper = layout.paper
-  live drawn = layout.drawn(studio.pattern)
+  live drawn = layout.drawn(studio.scores_for(layout.percent))
 
   <div class="printout paper-{@paper.name}">
     <svg class="definitions" aria-hidden="true">

@@ -1,24 +1,22 @@
-/* The padding keeps a long sheet clear of the legend and the zoom buttons. */
-#pattern { width: 100%; height: 100%; padding-block: 1.75rem }
+/* The padding keeps a long sheet clear of the legend, the switch and the zoom buttons. */
+#pattern { width: 100%; height: 100%; padding-block: 3.5rem 1.75rem }
 #pattern path { fill: none; vector-effect: non-scaling-stroke; stroke-width: 1.2 }
 #pattern .paper { fill: #fffdf8; stroke: #4a443c; stroke-width: 1 }
 #pattern .ridge { stroke: var(--ridge); stroke-linecap: round }
 #pattern .valley { stroke: var(--valley); stroke-dasharray: 4 2.5 }
 
-.legend {
+.sheet-key {
   position: absolute;
   inset: 0 0 auto;
-  display: flex;
-  flex-wrap: wrap;
-  justify-content: center;
-  gap: 0 1rem;
-  margin: 0;
+  display: grid;
+  justify-items: center;
+  gap: 0.35rem;
   padding: 0.7rem 0.5rem 0.4rem;
   background: var(--well);
-  font-size: 0.85rem;
-  list-style: none;
 }
 
+.sheet-key label, .legend { font-size: 0.85rem }
+.legend { display: flex; flex-wrap: wrap; justify-content: center; gap: 0 1rem; margin: 0; padding: 0; list-style: none }
 .legend li { display: flex; align-items: center; gap: 0.5rem; margin: 0 }
 .legend li::before { content: ""; width: 1.5rem; border-top: 2px solid var(--ridge) }
 .legend .valley::before { border-top: 2px dashed light-dark(var(--valley), #6aa7e8) }

@@ -10,11 +10,12 @@ import ./studio
 import ./svg_file { svg_of }
 
 fn save_svg() {
-  Files.download(File([svg_of(studio.pattern.at_size(studio.current.size)).text()], "pleats.svg"))
+  size = studio.current.size
+  Files.download(File([svg_of(studio.scores_for(size).at_size(size)).text()], "pleats.svg"))
 }
 
 pub view SheetPanel() {
-  live pattern = studio.pattern
+  live pattern = studio.scores_for(studio.current.size)
   live margin = max(@pattern.width, @pattern.length) * 0.06
 
   <section class="panel sheet-panel" aria-labelledby="sheet-title">
@@ -53,10 +54,21 @@ pub view SheetPanel() {
         </svg>
       </Zoomable>
       <p id="sheet-size" class="number">{@pattern.size_text(studio.current.size)}</p>
-      <ul class="legend">
-        <li class="ridge">{@pattern.count(:ridge).with_noun("ridge fold", "ridge folds")}</li>
-        <li class="valley">{@pattern.count(:valley).with_noun("valley fold", "valley folds")}</li>
-      </ul>
+      <div class="sheet-key">
+        <ul class="legend">
+          <li class="ridge">{@pattern.count(:ridge).with_noun("ridge fold", "ridge folds")}</li>
+          <li class="valley">{@pattern.count(:valley).with_noun("valley fold", "valley folds")}</li>
+        </ul>
+        <label>
+          <input
+            type="checkbox"
+            role="switch"
+            checked={studio.has_gaps}
+            on.change={studio.set_gaps(checked)}
+          />
+          "Gaps at meeting points"
+        </label>
+      </div>
     </div>
     <div class="row">
       <PrintButton/>

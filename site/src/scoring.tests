@@ -1,0 +1,169 @@
+// The switch for gaps at meeting points, and the lines that it gives on the screen, in the file and
+// on paper.
+import test_tabs { BrowserTab, css, open_tab }
+import ./reading { choose_several, earlier_on, enter, expect_printed }
+
+with test_tabs
+
+const switch = "Gaps at meeting points"
+
+// Its sheet is 68 by 80 mm, and its one meeting point is at (34, 42).
+const corner = "/?design=1_16_60_rectangle_gold_lying_unlit_0-0_0-50_30-50"
+
+fn open_with_gaps(address: Str) -> BrowserTab {
+  tab = open_tab(address)
+  tab.click(switch)
+  tab
+}
+
+fn saved_file(tab: BrowserTab) -> Text {
+  tab.click("Save as SVG")
+  (tab.downloads().last() else panic("nothing was saved")).text()
+}
+
+// Each of these three gives the path data of the cut edge, the ridges and the valleys.
+fn saved(tab: BrowserTab) -> List<Text> {
+  saved_file(tab).lines().filter_map(line => Text((try line.cut_text(` d="`).1).cut('"').0))
+}
+
+fn shown(tab: BrowserTab) -> List<Text> {
+  ["paper", "ridge", "valley"].map(class => data_at(tab, "#pattern .{class}"))
+}
+
+fn printed(tab: BrowserTab) -> List<Text> {
+  [1, 2, 3].map(place => data_at(tab, "#printed path:nth-child({place})"))
+}
+
+fn data_at(tab: BrowserTab, selector: Str) -> Text {
+  tab.attribute(css(selector), "d") else panic("there's no such path")
+}
+
+test "the switch starts off, and stops each crease 2 mm short on the screen, in the file and on paper" {
+  tab = open_tab(corner)
+  expect not tab.is_checked(switch)
+  (file, lines) = (saved_file(tab), shown(tab))
+
+  tab.click(switch)
+  expect saved(tab)
+    == ["M0,0 68,0 68,80 0,80Z", "M34,0 34,40M0,58 32.19,42.85M35.81,42.85 68,58", "M34,44 34,80"]
+  expect shown(tab) == saved(tab)
+  expect_printed(tab, place => place)
+  expect printed(tab)[1] == "M34,0 34,40M0,58 32.19,42.85M35.81,42.85 68,58"
+
+  tab.set_printing(false)
+  tab.click(switch)
+  expect saved_file(tab) == file and shown(tab) == lines
+  tab.set_printing(true)
+  expect printed(tab) == lines
+}
+
+test "a gap is 2 mm at her size" {
+  tab = open_with_gaps(corner)
+  enter(tab, "Size", "200")
+  expect saved(tab)[1..] == ["M68,0 68,82M0,116 66.19,84.85M69.81,84.85 136,116", "M68,86 68,160"]
+
+  // The screen draws the sheet in millimeters at 100%.
+  expect shown(tab)[1..] == ["M34,0 34,41M0,58 33.1,42.43M34.9,42.43 68,58", "M34,43 34,80"]
+  enter(tab, "Size", "50")
+  expect saved(tab)[1].starts_with("M17,0 17,19M") and saved(tab)[2] == "M17,23 17,40"
+}
+
+test "an end that's on a leaf's edge stays there, and the edge stays whole" {
+  tab = open_tab(corner)
+  tab.click("Cut to a leaf")
+  edge = saved(tab)[0]
+  tab.click(switch)
+  expect saved(tab)
+    == [edge, "M34,0 34,40M7.22,54.6 32.19,42.85M35.81,42.85 60.78,54.6", "M34,44 34,80"]
+}
+
+test "a crease between two meeting points has a gap at each" {
+  tab = open_with_gaps("/?design=1_16_60_rectangle_gold_lying_unlit_0-0_0-50_60-50_60-0")
+  expect saved(tab)[2] == "M34,44 34,116" and saved(tab)[1].contains("M34,120 34,160")
+}
+
+test "a crease that's too short for its gaps keeps its middle third" {
+  // The pleats are held to 18 mm, which leaves a ridge of 2 mm between the tips, from 59 to 61.
+  tab = open_with_gaps("/?design=2_24_160_rectangle_gold_lying_unlit_0-0_0-50_20-50_20-10")
+  expect saved(tab)[1].contains("M87.73,59.67 87.73,60.33")
+}
+
+test "a gap is 2 mm at the printed size, and there's none where a page ends" {
+  tab = open_with_gaps("/?design=1_40_192_rectangle_gold_lying_unlit_0-0_0-180_240-180")
+  tab.set_printing(true)
+  expect printed(tab)[1].starts_with("M61.36,0 61.36,92.4M")
+  expect printed(tab)[2] == "M61.36,96.4 61.36,247.8"
+
+  tab.set_printing(false)
+  tab.click("Print…")
+  expect tab.texts(css("#choices label"))
+    == ["On one page, at 59%", "At your size, 100%, on 3 pages, turned"]
+  choose_several(tab)
+  tab.click("Print")
+  tab.set_printing(true)
+  expect tab.count(css("figure use[href='#printed']")) == 3
+  expect printed(tab)[1].starts_with("M420,104 262,104M") and printed(tab)[2] == "M258,104 0,104"
+}
+
+test "Plain has no meeting points, so the switch leaves its file alone" {
+  tab = open_tab("/")
+  tab.click("Plain")
+  file = saved_file(tab)
+  tab.click(switch)
+  expect saved_file(tab) == file
+}
+
+// What the page and the dialog say, with the form and the map of the pages.
+fn all_but_the_scores(tab: BrowserTab) -> List<Text> {
+  tab.click("Print…")
+  choose_several(tab)
+  drawings = ["#form .shadow", "#page-map .paper", "#page-map .creases"]
+  found = tab.texts(css(".bench, dialog")) + drawings.map(selector => data_at(tab, selector))
+  tab.press("escape")
+  found
+}
+
+test "the switch leaves the form, the figures, the warnings and the pages alone" {
+  tab = open_tab("/")
+  tab.type("Depth", "20")
+  before = all_but_the_scores(tab)
+  tab.click(switch)
+  expect all_but_the_scores(tab) == before
+}
+
+test "the switch is remembered, and isn't part of a design" {
+  tab = open_tab(corner)
+  tab.click("Copy link")
+  link = tab.copied() else panic("no link was copied")
+  tab.set_clipboard("")
+  tab.click(switch)
+  tab.click("Copy link")
+  expect tab.copied() == link and earlier_on(tab).is_empty()
+
+  tab.type("Number", "2")
+  tab.click("Undo")
+  expect tab.value("Number") == "1" and tab.is_checked(switch)
+  tab.reload()
+  expect tab.is_checked(switch) and shown(tab)[2] == "M34,44 34,80"
+  tab.click("Vault")
+  expect tab.is_checked(switch)
+}
+
+test "two tabs share the switch, and another browser doesn't" {
+  (one, other) = (open_tab(corner), open_tab(corner))
+  one.click(switch)
+  expect other.is_checked(switch) and shown(other)[2] == "M34,44 34,80"
+  expect not open_tab(corner, browser: "friend").is_checked(switch)
+  other.click(switch)
+  expect not one.is_checked(switch) and shown(one)[2] == "M34,42 34,80"
+}
+
+test "she can have gaps when what's saved is damaged, and there's no room to save" {
+  tab = open_tab(corner)
+  tab.store(:local, "gaps", "maybe")
+  tab.reload()
+  tab.set_storage_full(true)
+  expect not tab.is_checked(switch)
+  tab.click(switch)
+  expect tab.is_checked(switch) and saved(tab)[2] == "M34,44 34,80"
+}
