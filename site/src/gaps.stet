@@ -2,6 +2,8 @@
 import ./sheet { Flat }
 import ./size { Percent, scale_of }
 
+part proofs/gaps
+
 const gap_mm = 2.0
 
 // A shorter line could be lost when its ends are written to a hundredth, on a sheet that's at 400%.
@@ -16,6 +18,9 @@ fn Gaps.count(self) -> F64 {
 
 // What's drawn of a line. It's at 100%, with gaps that come to 2 mm at the size that's given.
 pub fn Gaps.shorten(self, from: Flat, to: Flat, percent: Percent) -> (Flat, Flat) {
+  claim @at_start or identical(result.0, from)
+  claim @at_end or identical(result.1, to)
+
   share = @share_of((to - from).length() * scale_of(percent))
   (
     if @at_start { from.mix(to, share) } else { from },
@@ -29,3 +34,36 @@ fn Gaps.share_of(self, length_mm: F64) -> F64 {
   has_room = length_mm - @count() * gap_mm >= least_line_mm
   if has_room { gap_mm / length_mm } else { 1.0 / 3.0 }
 }
+
+// Gaps only take ink away. What's drawn runs from one point of the line to a later one.
+pub proof fn stays_on_its_line(gaps: Gaps, from: Flat, to: Flat, percent: Percent) {
+  require is_in_reach(from), is_in_reach(to)
+
+  spec drawn = gaps.shorten(from, to, percent)
+  claim any share: F64 {
+    0.0 < share < 1.0
+      and (share < 0.5 or not (gaps.at_start and gaps.at_end))
+      and identical(drawn.0, if gaps.at_start { from.mix(to, share) } else { from })
+      and identical(drawn.1, if gaps.at_end { to.mix(from, share) } else { to })
+  }
+}
+
+// A gap is 2 mm of real paper, on any line that has room for it.
+pub proof fn gap_is_2_mm(gaps: Gaps, from: Flat, to: Flat, percent: Percent) {
+  require is_in_reach(from), is_in_reach(to)
+
+  spec scale = F64(percent) / 100.0
+
+  require (to - from).length() * scale >= if gaps.at_start and gaps.at_end { 4.101 } else { 2.101 }
+
+  spec drawn = gaps.shorten(from, to, percent)
+  claim if gaps.at_start { ((drawn.0 - from).length() * scale - 2.0).abs() <= 0.001 }
+  claim if gaps.at_end { ((drawn.1 - to).length() * scale - 2.0).abs() <= 0.001 }
+
+  spec length = (to - from).length()
+  moves_2_mm(from, to, length, scale)
+  moves_2_mm(to, from, length, scale)
+}
+
+// This is 10 m, and the longest sheet is under 6.
+spec fn is_in_reach(place: Flat) -> Bool { place.x.abs() <= 1e4 and place.y.abs() <= 1e4 }

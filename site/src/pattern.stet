@@ -84,6 +84,22 @@ pub fn Pattern.path(self, fold: Fold) -> Text {
 // The same creases, stopping short of the meeting points. It's still at 100%, but its gaps are for
 // the size that it will be drawn at.
 pub fn Pattern.with_gaps(self, sheet: Sheet, percent: Percent) -> Pattern {
+  claim identical((result.width, result.length, result.edge), (@width, @length, @edge))
+
+  // No crease is lost, or becomes another kind of fold.
+  claim result.marks.size == @marks.size
+    and every i, mark in @marks { result.marks[i].crease == mark.crease }
+
+  // There's a gap at each meeting point inside the cut edge, and nowhere else.
+  claim every i, mark in @marks {
+    gaps = Gaps {
+      at_start: meets_inside(mark.crease.from, sheet, @edge),
+      at_end: meets_inside(mark.crease.to, sheet, @edge),
+    }
+
+    identical((result.marks[i].from, result.marks[i].to), gaps.shorten(mark.from, mark.to, percent))
+  }
+
   Pattern {
     ..self,
     marks: @marks.map(mark => {
@@ -91,6 +107,10 @@ pub fn Pattern.with_gaps(self, sheet: Sheet, percent: Percent) -> Pattern {
       Mark { ..mark, from, to }
     }),
   }
+}
+
+spec fn meets_inside(node: Node, sheet: Sheet, edge: [Flat]) -> Bool {
+  is_interior(sheet, node) and polygon.is_inside(sheet.flat(node), edge)
 }
 
 fn Pattern.gaps_of(self, crease: Crease, sheet: Sheet) -> Gaps {

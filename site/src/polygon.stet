@@ -67,6 +67,8 @@ pub fn segment_within(from: Corner, to: Corner, edge: [Corner]) -> (Corner, Corn
 
 // Whether a polygon that's `wound` has a point inside it, and not on its edge.
 pub fn encloses(edge: [Corner], point: Corner) -> Bool {
+  claim result == is_inside(point, edge)
+
   for i, corner in edge {
     if not ((edge[(i + 1) % edge.size] - corner).cross(point - corner) > 0.0) { return false }
   }
