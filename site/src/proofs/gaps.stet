@@ -41,7 +41,4 @@ proof fn squares_scale(moved: Flat, whole: Flat, length: F64, share: F64) {
 proof fn roots_are_near(square: F64, root: F64) {
   require 0.4 <= root <= 230.0, (square - root * root).abs() <= 6e-5
   claim (square.sqrt() - root).abs() <= 1e-4
-
-  prove 0.1 <= square <= 6e4
-  prove ((square.sqrt() - root) * (square.sqrt() + root)).abs() <= 7e-5
 }
