@@ -278,6 +278,20 @@ def check_printout(browser, percent, corners, is_turned=False):
     assert seen == set(LINES), f"At {percent}%, no page has {set(LINES) - seen}"
 
 
+def check_gap(browser, page, place, way):
+    """The meeting point is at this place in a page's area, and its straight ridge leaves it this way."""
+    browser.show_as("print")
+    browser.run("page => document.querySelectorAll('figure')[page].scrollIntoView()", page)
+    box = browser.boxes("figure .area")[page]
+
+    # The valley leaves it the other way, and starts with a dash.
+    expected = {2.3: "red", 1.7: None, 0: None, -1.7: None, -2.3: "blue"}
+    points = [[(box["left"] + (place[0] + way[0] * mm) * PIXELS_PER_MM,
+                box["top"] + (place[1] + way[1] * mm) * PIXELS_PER_MM)] for mm in expected]
+    found = dict(zip(expected, map(ink_of, browser.colors_along([points])[0])))
+    assert found == expected, f"On page {page + 1}, the inks by millimeters from the gap are {found}"
+
+
 def check_paper(browser, paper, pages):
     """A printout that overflowed would take more sheets of paper than it has pages."""
     browser.show_as("")
@@ -316,6 +330,13 @@ def check(browser):
         check_paper(browser, paper, pages)
         browser.print_on(paper, "On one page")
         check_paper(browser, paper, 1)
+
+    browser.visit(DESIGN, "208 × 420 mm")
+    browser.click("^Gaps at meeting points$")
+    browser.print_on("A4", "On one page")
+    check_gap(browser, 0, (1 + 104 * 0.59, 1 + 160 * 0.59), (0, -1))
+    browser.print_on("A4", "At your size")
+    check_gap(browser, 1, (1 + SHEET_LENGTH - 160 - 175, 1 + 104), (1, 0))
 
 
 class QuietFiles(http.server.SimpleHTTPRequestHandler):
