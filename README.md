@@ -20,7 +20,7 @@ The page does as each says until you decide.
 - **Profile.** Pick a design at the top, then drag a point, or pull a + to add a bend. The arrow keys move a point by 1 mm, or 10 with Shift. Delete removes it, Escape takes back a drag, and Ctrl+Z undoes.
 - **Pleats.** Set their number, their depth and how far they spread. If zigzags would meet, the pleats get shallower and the span at fault turns yellow. Your depth comes back when there's room.
 - **Form.** Drag to turn it, or press Fold it to watch the sheet fold. It can stand on end, with a light inside.
-- **Sheet.** Ridges are solid red and valleys are dashed blue. Cut it to a rectangle or a leaf. Print it on one page or at your size on several, or save it as an SVG.
+- **Sheet.** Ridges are solid red and valleys are dashed blue. Cut it to a rectangle or a leaf, and leave gaps at its meeting points if you like. Print it on one page or at your size on several, or save it as an SVG.
 
 The last change is saved in the browser, and each open tab keeps its own design until it's reloaded. Copy link puts the whole design in an address. Opening a link doesn't replace what you've saved until you change something.
 
@@ -87,6 +87,8 @@ They come and go as you edit, change nothing, and don't stop you printing or sav
 | At each interior meeting point, ridges and valleys differ by exactly two. | Four creases meet at every interior point, three of one kind and one of the other (`creases_of`). That's still so of the pattern's marks, at every such point that's strictly inside the cut edge (`Pattern.new`). | That each crease is marked the way that it folds in the model, and that there are as many pleats as were asked for. |
 | Every crease is in the pattern. | There's one crease wherever two facets share a side, and none elsewhere (`creases_of`). An uncut sheet marks each from end to end (`Pattern.new`). | Where the leaf's edge cuts a crease, and that one which only passes through the leaf is marked. |
 | Ridges and valleys are marked differently, and the sheet prints. | Nothing. | That the screen, the printout and the file have the pattern's lines, their colors and dashes, and that each page comes out on one sheet of its paper, with a bar of 50 mm. |
+| Gaps only take ink away. | With gaps, the pattern keeps its cut edge, its size, and every crease and its kind. An end has a gap just when its crease meets others there, strictly inside the cut edge, and any other end doesn't move (`Pattern.with_gaps`, `Gaps.shorten`). Apart from rounding, what's drawn runs from one point of the line to a later one (`stays_on_its_line`). A gap is 2 mm at the size that it's for, to within 0.001 mm, on a line that's at least 4.101 mm long there, or 2.101 mm if it has one gap (`gap_is_2_mm`). | How wide the gaps are on shorter lines, which is compared with a plain model, and that enough is left to be written. Also the switch, and that the screen and the file ask for gaps at her size, and the printout at the printed size. |
+| Paper of the stated size is large enough. | Given a length at 100%, to the nearest nanometer, the figure is the fewest whole millimeters that hold it at a size (`Length.mm_to_hold`). | That the screen, the dialog and the captions give this figure. |
 | Size and paper never change the shape. | A design has the same sheet at every size (`size_keeps_the_sheet`). Scaling a pattern multiplies every coordinate by one factor, and turning it is a quarter turn clockwise. Both keep every crease and its kind (`Pattern.at_size`, `Pattern.turned`). | That the printout and the file are scaled and turned by these, and that a pattern at 100% is unchanged. |
 | A typed figure gives the largest size that's no larger. | Given the length at 100%, the size is the largest from 25 to 400 whose figure is within the limit, and there's none just when none is (`Length.largest_size`). A length is scaled, and then rounded to the nearest step (`Length.steps_at`). | Measuring the folded size, which is compared with a plain model's, reading what's typed, and that each length that the page states is at her size. |
 | One page is as large as fits. | Given the sheet's size and the paper's area, it's at her size if that fits either way round with its border, and otherwise at the largest whole size that does. It's turned just when that size wouldn't fit unturned (`on_one_page`). | The four areas, and that the dialog and the caption give this size. |
@@ -100,12 +102,12 @@ They come and go as you edit, change nothing, and don't stop you printing or sav
 | Earlier designs are kept until ten are newer. | The list has at most ten designs, with no preset and no repeat (`Earlier`). Adding one that isn't a preset puts it first and keeps the others in order, and drops only the tenth, for a design that wasn't listed (`Earlier.add`). | Telling which designs are presets, when a design is added, and that the list is stored, shared between tabs and shown. A browser has no lock on its storage, so two tabs that save within a few milliseconds could lose an entry. |
 | A link that's cut short is refused. | Any cut of the text after `design=` is refused (`any_cut_is_refused`), and the whole text passes its check (`whole_link_is_read`). | That the design reads back as it was written, that the checksum catches a lost or changed character, and that the page copies this text and reports the damage. |
 
-The tolerances in that table are at 100%. It's also proved that the spans found to be tight are just those that hold the depth back, that a drag or a nudge moves no point but its own, and that measuring a profile and choosing its depth can't panic. Which point a drag takes, and where it goes, are only tested. The other proofs are about calls that return, so they don't rule out a panic in placing the creases or making the model. To bound the rounding, the proofs of size and joining rely on limits, such as that the side view stays within 7 m of the origin. Those that aren't proved are checked at run time.
+The first two rows are about the pattern before any gaps. The tolerances in that table are at 100%, apart from the gap's. It's also proved that the spans found to be tight are just those that hold the depth back, that a drag or a nudge moves no point but its own, and that measuring a profile and choosing its depth can't panic. Which point a drag takes, and where it goes, are only tested. The other proofs are about calls that return, so they don't rule out a panic in placing the creases or making the model. To bound the rounding, the proofs of size and joining rely on limits, such as that the side view stays within 7 m of the origin. Those that aren't proved are checked at run time. The two proofs about where a gap ends are for lines within 10 m of the sheet's corner. The longest sheet is under 6 m, but that isn't proved.
 
 No claim covers a view or a style sheet, so two checks stand between the proofs and what you see:
 
 - **A plain model** (site/src/plain.tests) shares no code with the page. For generated designs and those at the limits, the depth, every crease and every facet that the page draws have to match it. It covers the uncut, finished form from one camera.
-- **test/ink.py** reads the built page's pixels for one design, on a light and a dark screen and with the print styles. That covers one page, turned pages and pages at 150%. It also counts and measures the sheets in a PDF, on each paper. Nothing has been sent to a real printer.
+- **test/ink.py** reads the built page's pixels for one design, on a light and a dark screen and with the print styles. That covers one page, turned pages and pages at 150%, and a printed gap at two sizes. It also counts and measures the sheets in a PDF, on each paper. Nothing has been sent to a real printer.
 
 The warning that paper runs into itself, the order in which facets are painted, the controls and saving are only tested. The shading was mostly judged by eye.
 
@@ -119,11 +121,11 @@ The warning that paper runs into itself, the order in which facets are painted, 
 
 ## The code
 
-It's all in site/src, with each file's tests beside it. The longer proofs' steps are in site/src/proofs.
+It's all in site/src, with each file's tests beside it. The switch for gaps is tested in scoring.tests. The longer proofs' steps are in site/src/proofs.
 
 | | |
 |-|-|
-| The rules, from line to creases | profile, editing, spans, sheet, creases, outline, pattern, closeness |
+| The rules, from line to creases | profile, editing, spans, sheet, creases, outline, pattern, gaps, closeness |
 | Folding and drawing in space | pose, form, clash, seam, folded, model, camera, layers, shading, scene |
 | Designs, and what leaves the page | design, display, size, presets, recipe, link, earlier, paging, targets, svg_file |
 | Geometry that they share | polygon, paths |
