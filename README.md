@@ -82,32 +82,41 @@ They come and go as you edit, change nothing, and don't stop you printing or sav
 
 ## The rules that it keeps
 
-| Rule | Proved, for every design | Only tested |
+The proofs hold for every design, and the names in brackets say where to find them. Two things are only tested throughout:
+
+- **What you see.** The proofs are about the numbers behind the page. That the screen, the dialog, the printout and the file show those numbers, at the right size, is only tested.
+- **Measuring.** The proofs about paper, pages, typed figures and warnings start from a measurement: the sheet's width and length, the folded size, or the distance between two zigzags or two ends. That the measurement is right is only tested.
+
+| Rule | Proved | Also only tested |
 |-|-|-|
-| At each interior meeting point, ridges and valleys differ by exactly two. | Four creases meet at every interior point, three of one kind and one of the other (`creases_of`). That's still so of the pattern's marks, at every such point that's strictly inside the cut edge (`Pattern.new`). | That each crease is marked the way that it folds in the model, and that there are as many pleats as were asked for. |
-| Every crease is in the pattern. | There's one crease wherever two facets share a side, and none elsewhere (`creases_of`). An uncut sheet marks each from end to end (`Pattern.new`). | Where the leaf's edge cuts a crease, and that one which only passes through the leaf is marked. |
-| Ridges and valleys are marked differently, and the sheet prints. | Nothing. | That the screen, the printout and the file have the pattern's lines, their colors and dashes, and that each page comes out on one sheet of its paper, with a bar of 50 mm. |
-| Gaps only take ink away. | With gaps, the pattern keeps its cut edge, its size, and every crease and its kind. An end has a gap just when its crease meets others there, strictly inside the cut edge, and any other end doesn't move (`Pattern.with_gaps`, `Gaps.shorten`). Apart from rounding, what's drawn runs from one point of the line to a later one (`stays_on_its_line`). A gap is 2 mm at the size that it's for, to within 0.001 mm, on a line that's at least 4.101 mm long there, or 2.101 mm if it has one gap (`gap_is_2_mm`). | How wide the gaps are on shorter lines, which is compared with a plain model, and that enough is left to be written. Also the switch, and that the screen and the file ask for gaps at her size, and the printout at the printed size. |
-| Paper of the stated size is large enough. | Given a length at 100%, to the nearest nanometer, the figure is the fewest whole millimeters that hold it at a size (`Length.mm_to_hold`). | That the screen, the dialog and the captions give this figure. |
-| Size and paper never change the shape. | A design has the same sheet at every size (`size_keeps_the_sheet`). Scaling a pattern multiplies every coordinate by one factor, and turning it is a quarter turn clockwise. Both keep every crease and its kind (`Pattern.at_size`, `Pattern.turned`). | That the printout and the file are scaled and turned by these, and that a pattern at 100% is unchanged. |
-| A typed figure gives the largest size that's no larger. | Given the length at 100%, the size is the largest from 25 to 400 whose figure is within the limit, and there's none just when none is (`Length.largest_size`). A length is scaled, and then rounded to the nearest step (`Length.steps_at`). | Measuring the folded size, which is compared with a plain model's, reading what's typed, and that each length that the page states is at her size. |
-| One page is as large as fits. | Given the sheet's size and the paper's area, it's at her size if that fits either way round with its border, and otherwise at the largest whole size that does. It's turned just when that size wouldn't fit unturned (`on_one_page`). | The four areas, and that the dialog and the caption give this size. |
-| Joined pages give the whole pattern. | The rows and columns are the fewest that cover it (`pages_along`). Each square millimeter of it is on a printed page, or on one that's found to be beyond the cut edge (`nothing_is_missing`), and such an area has no point inside that edge (`shut_out_is_outside`). It's turned just when that takes fewer pages (`on_several_pages`), and at most 100 are printed (`to_print`). Printed pages that are side by side, or one above the other, share two marks, and no mark is cut off (`neighbors_share_targets`, `targets_are_whole`). | That the area which is held up to the edge is the page's own, and that every empty page is left out. Both are compared with a plain model. Also that each page shows its part and its marks in place, neither stretched nor mirrored. |
-| Facets keep their size between the sheet and the model. | The model has a piece for every facet of the sheet (`Model.new`). Each side and diagonal is as long as on the sheet, to within 0.001 mm² in its square, at every stage of folding (`Facet`). | That each piece is all the paper that its facet has, cut or uncut, and that the picture shows the model. |
-| The paper doesn't tear. | All the facets that have a corner at a meeting point put it in the same place, to within 0.001 mm along each axis, at every stage of folding (`stays_joined`, `has_no_tears`). | That a leaf's facets add up to its outline. The claim leaves out the new corners that the cut makes. |
-| Zigzags never cross. | At 100%, along every pleat line, each zigzag stays at least 2 mm from every other, and from both ends of the uncut sheet (`rows_never_cross`). | Turning those positions into the drawing. How close they come side by side is only warned of. |
-| When they would, the pleats get shallower and the profile stays unchanged. | A design's sheet has that design's profile, at the depth that was asked for, or else at the last tenth of a millimeter that keeps those 2 mm (`Design.sheet`). Each span is as long as it's drawn, and each zigzag's reach follows from its turn, apart from rounding (`spans_of`). A form takes its profile from its sheet. | That the page shows this sheet, that the finished form passes within 0.1 mm of each point of the profile, and that it's as wide as was asked. |
-| Zigzags that are too close to score are warned of. | Given each pair's distance at her size, a pair is found just when one is under 1.00 mm. It's the closest, and the first of any that tie (`find_close_pair`). | Measuring those distances, which are compared with a plain model's, and that the page shows the warning. |
-| A ring whose ends can't be taped is warned of. | Given the distance between the ends at her size, it's reported just when the profile is a ring, the sheet isn't a leaf and it's 1.0 mm or more (`find_mismatch`). | Measuring that distance, which is compared with a plain model's, and that the page shows the warning. |
-| Earlier designs are kept until ten are newer. | The list has at most ten designs, with no preset and no repeat (`Earlier`). Adding one that isn't a preset puts it first and keeps the others in order, and drops only the tenth, for a design that wasn't listed (`Earlier.add`). | Telling which designs are presets, when a design is added, and that the list is stored, shared between tabs and shown. A browser has no lock on its storage, so two tabs that save within a few milliseconds could lose an entry. |
-| A link that's cut short is refused. | Any cut of the text after `design=` is refused (`any_cut_is_refused`), and the whole text passes its check (`whole_link_is_read`). | That the design reads back as it was written, that the checksum catches a lost or changed character, and that the page copies this text and reports the damage. |
+| At each interior meeting point, ridges and valleys differ by exactly two. | Four creases meet at each such point, three of one kind and one of the other (`creases_of`). Cutting the sheet keeps that true at every point inside the cut edge (`Pattern.new`). | That each crease is marked the way that it folds in the model, and that there are as many pleats as you asked for. |
+| Every crease is in the pattern. | There's one crease wherever two facets share a side, and none elsewhere (`creases_of`). Before any gaps, an uncut sheet has each from end to end (`Pattern.new`). | Where a leaf's edge cuts a crease, and that a crease is kept if both its ends are cut away. |
+| Ridges and valleys are marked differently, and the sheet prints. | Nothing. | The colors and dashes, the 50 mm bar, and that each page comes out on one sheet of your paper. |
+| Gaps only take ink away. | Every crease, its kind, the cut edge and the sheet's size are kept. Gaps are only at meeting points inside the cut edge (`Pattern.with_gaps`), and what's left of a crease lies on that crease (`stays_on_its_line`). | That a very short crease still shows. That's tested on the Vault, but at a leaf's edge one can be too short to draw, even without gaps. |
+| A gap is 2 mm of real paper. | A line ends 2 mm from its meeting point, to within 0.001 mm, if it's at least 4.101 mm long on the paper, or 2.101 mm with one gap (`gap_is_2_mm`). | The gaps of shorter lines, the switch, and that a printed gap is bare. On the screen, a large sheet's lines can be thick enough to hide their gaps, which is a bug in REVIEWS.md. |
+| Paper of the stated size is large enough. | Each figure is the fewest whole millimeters that hold the measured length at your size (`Length.mm_to_hold`). | |
+| Size and paper never change the shape. | A design has the same sheet at every size (`size_keeps_the_sheet`). Scaling multiplies every length alike, and turning is a quarter turn clockwise. Both keep every crease and its kind (`Pattern.at_size`, `Pattern.turned`). | That a pattern at 100% is unchanged. |
+| A typed figure gives the largest size that's no larger. | The size is the largest from 25 to 400 whose rounded figure is within your limit, and the limit is refused only if there's none (`Length.largest_size`, `Length.steps_at`). | Reading what you type. Press Enter before you click a slider, or the size can be wrong, which is a bug in REVIEWS.md. |
+| One page is as large as fits. | It's at your size if that fits either way round, and otherwise at the largest whole size that does. It's turned only if it has to be (`on_one_page`). | The four papers' areas. |
+| Joined pages give the whole pattern. | The rows and columns are the fewest that cover the sheet (`pages_along`). A page is left out only if its area has none of the cut sheet (`nothing_is_missing`, `shut_out_is_outside`). The pattern is turned just when that saves pages (`on_several_pages`), and at most 100 are printed (`to_print`). Neighboring pages share two marks, and no mark is cut off (`neighbors_share_targets`, `targets_are_whole`). | That the area which is checked is the one that the page would print, and that every empty page is left out. Also that each page has its part and its marks in place, neither stretched nor mirrored. |
+| Facets keep their size between the sheet and the model. | The model has a piece for every facet (`Model.new`). Each side and diagonal is as long as on the sheet, to within 0.04 mm, at every stage of folding (`Facet`). | That each piece is all the paper that its facet has, cut or uncut. |
+| The paper doesn't tear. | The facets around a meeting point stay together there, to within 0.002 mm, at every stage of folding (`stays_joined`, `has_no_tears`). | That a leaf's facets add up to its outline. The proof leaves out the new corners that the cut makes. |
+| Zigzags never cross. | Along every pleat line, each zigzag stays at least 2 mm from every other, and from both ends of the uncut sheet (`rows_never_cross`). Side by side they can be closer. | Turning those positions into the pattern's lines. |
+| When they would, the pleats get shallower and the profile stays unchanged. | The sheet is made from your profile, at the depth that you asked for, or else at the deepest tenth of a millimeter that keeps those 2 mm (`Design.sheet`). Each span is as long as you drew it, and each zigzag is shaped for its bend (`spans_of`). The spans that hold the depth back are found exactly (`Design.tightest_spans`). | That the finished form has your profile, to within 0.1 mm at each point, and the spread that you asked for. |
+| Zigzags that are too close to score are warned of. | A pair of neighbors is found just when one measures under 1.00 mm. It's the closest, and the first of any that tie (`find_close_pair`). Nothing warns of other lines that are close, such as narrow pleats. | |
+| A ring whose ends can't be taped is warned of. | It's found just when the ends measure 1.0 mm or more apart, the sheet isn't a leaf, and the profile ends exactly where it starts (`find_mismatch`). | |
+| A drag or a nudge moves just one point. | No other point moves (`dragged`, `nudged`). | Which point a drag takes, and where it goes. |
+| Earlier designs are kept until ten are newer. | The list has at most ten designs, with no preset and no repeat (`Earlier`). Adding a design puts it first and keeps the others in order. Only the tenth is ever dropped, and only for a design that wasn't listed (`Earlier.add`). | That a design is added before it's replaced, telling which designs are presets, and storing the list. Two tabs that save within a few milliseconds could lose an entry. |
+| A newly copied link that's cut short is refused. | Any cut of the text after `design=` is refused (`any_cut_is_refused`), and the whole text passes its check (`whole_link_is_read`). | That a whole link opens as the same design, and that a lost or changed character is noticed. |
 
-The first two rows are about the pattern before any gaps. The tolerances in that table are at 100%, apart from the gap's. It's also proved that the spans found to be tight are just those that hold the depth back, that a drag or a nudge moves no point but its own, and that measuring a profile and choosing its depth can't panic. Which point a drag takes, and where it goes, are only tested. The other proofs are about calls that return, so they don't rule out a panic in placing the creases or making the model. To bound the rounding, the proofs of size and joining rely on limits, such as that the side view stays within 7 m of the origin. Those that aren't proved are checked at run time. The two proofs about where a gap ends are for lines within 10 m of the sheet's corner. The longest sheet is under 6 m, but that isn't proved.
+The 2 mm between zigzags and the model's tolerances are at 100%, and grow or shrink with your size.
 
-No claim covers a view or a style sheet, so two checks stand between the proofs and what you see:
+Measuring a profile and choosing its depth are proved never to panic, but placing the creases and making the model aren't. Some proofs rely on limits, such as that the side view stays within 7 m of the origin, and those that aren't proved are checked as the page runs. The two about where a gap ends assume a sheet under 10 m. The longest is under 6 m, but that isn't proved.
 
-- **A plain model** (site/src/plain.tests) shares no code with the page. For generated designs and those at the limits, the depth, every crease and every facet that the page draws have to match it. It covers the uncut, finished form from one camera.
-- **test/ink.py** reads the built page's pixels for one design, on a light and a dark screen and with the print styles. That covers one page, turned pages and pages at 150%, and a printed gap at two sizes. It also counts and measures the sheets in a PDF, on each paper. Nothing has been sent to a real printer.
+Two checks cover what you see:
+
+- **A plain model** (site/src/plain.tests) shares no code with the page. For generated designs and those at the limits, the depth, every crease and every facet that the page draws have to match it. That covers the uncut, finished form from one camera. The gaps, the folded size and the distances in the warnings are compared with it too.
+- **test/ink.py** reads the built page's pixels for one design, on a light and a dark screen and with the print styles. That covers one page, turned pages and pages at 150%, and a gap in print at two sizes, but no gap on the screen. It also counts and measures the sheets in a PDF, on each paper. Nothing has been sent to a real printer.
 
 The warning that paper runs into itself, the order in which facets are painted, the controls and saving are only tested. The shading was mostly judged by eye.
 
