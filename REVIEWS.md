@@ -33,3 +33,34 @@ These follow the rules as they're written, but could cost her paper or work.
 - **A ring that misses closing by 1 mm gets no warning about its ends.** `6_10_190_rectangle_ivory_standing_lit_120-20_40-20_120-160_200-20_121-20` has none, though its ends are 10 mm apart and can't be taped. A dragged end doesn't snap to the other, so such a miss is easy to make.
 - **Two tabs can flush "Earlier designs".** When she takes turns in two tabs, each nudge lists the other tab's design. Twelve nudges filled all ten places with near copies.
 - **An old link that's cut short opens as another design,** as README.md says. The Vault's, less its last character, gives a sheet of 295 × 361 mm without complaint.
+
+## 2027-01-09, a second look, of 3c12fb7
+
+Two more bugs. The first could waste her paper, and the second is small. The code is the same as in the review above, so its two bugs are still open.
+
+### What was tried
+
+It was all on the built page, in Chromium, with touch emulated. Nothing was printed or folded in real paper.
+
+- The form of about 2,200 generated designs, cut and uncut, standing and lying, was compared with a separate model. Each was seen from four cameras, some of them partway through folding. The facets matched, and so did what hides what, wherever the paper doesn't cross itself. The warning that paper runs into itself agreed too, on leaves as well.
+- About 600 lines that cross themselves only at a bend, or where two spans lie on each other. That found bug 1.
+- About 4,000 random actions, by mouse, keys and touch: drags that leave the board, Escape, Delete, sliders, presets, earlier designs, Undo and Redo. After each, the page showed what was saved, and Undo and Redo retraced the steps exactly.
+- Interrupted touches, double clicks, Back and Forward, Ctrl+Z with the focus in ten places, windows from 320 pixels wide, forced colors, and the true scale of the lines in an A4 PDF.
+
+### Bugs
+
+1. **A loop whose two ends pass through each other can get no warning.**
+   - Input: `7_14_220_rectangle_coral_lying_unlit_30-40_170-40_210-140_30-140_70-40_210-40`. It's a tube on a flat base, with a foot on each side. The first and last spans lie on one line, and each runs 40 mm past the other's bend.
+   - Right: "The paper runs into itself", on the page and in the print dialog. It can't be folded, since the first span has to be under the last at bend 4, and over it at bend 1. README.md says that a line which crosses itself is warned of, and so is paper that lies flat on paper, apart from a ring's ends. This isn't a ring, as its ends are 180 mm apart.
+   - Seen: no warning and no red ring, at any depth from 1 to 40 mm. The only note is "The zigzags stay clear", and the dialog offers 6 pages with no warning. Move either end, bend 1 or bend 4 up or down by 1 mm, and the warning shows. Of 500 generated loops of this shape, 162 had none.
+2. **If a touch on a slider is interrupted, the page shows a design that isn't saved.**
+   - Input: in a fresh browser at 390 × 800 with touch, slide the Vault's Number from 7 to 14. Have the touch canceled before the finger lifts, as a phone may do for a call. Here that was DevTools' `touchCancel`.
+   - Right: either 14 pleats, saved and one step for Undo, or 7 again. README.md says "The last change is saved in the browser".
+   - Seen: the page stays at 14 pleats and a sheet of 450 × 335 mm, but nothing is saved and Undo is disabled. A tap on a heading doesn't change that. After a reload there are 7 pleats.
+
+### For the owner to decide
+
+- **Paper can pass through itself on the way to a form that's clear.** README.md says that only the finished form is checked. `2_25_177_rectangle_indigo_lying_unlit_70-101_58-72_87-68_98-96_74-99_63-79` has no such warning, but with the folding slider at 90 its first and last spans cut through each other. She'd have to bend the paper to get past. It's rare: under 1 in 200 generated designs that end up clear.
+- **Looking at the tenth earlier design can lose it.** With ten listed and an unlisted design of her own open, she picks the tenth, and presses Undo to go back. The tenth is now neither listed nor saved. Only Redo has it, until she edits or reloads.
+- **On a phone, scrolling can change the design.** A swipe up the page that began on the Number slider's track scrolled, and also saved 17 pleats in place of 7. That's how Chromium's sliders work, and Undo takes it back, if she notices.
+- **Three flaws in looks.** At 1090 × 700, a legend that wraps hides the top edge of a long sheet. At 320 pixels wide, the presets make the page scroll sideways. With dark forced colors, the unchosen paper swatches are all black, and the chosen preset's name can't be read.
