@@ -127,3 +127,25 @@ test "the print dialog repeats each warning, and she can still print and save" {
   tab.click("Save as SVG")
   expect tab.downloads().size == 1
 }
+
+// A tube on a flat base, with two feet. Each end runs 40 mm past the other's bend.
+const tube = "30-40_170-40_210-140_30-140_70-40_210-40"
+
+test "ends that would have to pass through each other are warned of, on the page and in the dialog" {
+  (depth, outline) = (each(14, 1, 40), each("rectangle", "leaf"))
+  points = each(tube, "210-40_70-40_30-140_210-140_170-40_30-40")
+  tab = open_tab("/?design=7_{depth}_220_{outline}_coral_lying_unlit_{points}")
+  expect tab.count(css("#clash-note, #board .clash")) == 2
+  expect tab.has_text(css("#clash-note"), "The paper runs into itself")
+  if depth == 14 { expect tab.texts(css("#sheet-size")) == ["295 × 676 mm"] }
+  tab.click("Print…")
+  expect tab.has_text(css("#print-clash-note"), "The paper runs into itself")
+}
+
+test "ends that just meet, or that can be laid one over the other, get no warning" {
+  (start, end) = each((120, 120), (100, 140), (30, 140), (100, 210))
+  points = "{start}-40_170-40_210-140_30-140_70-40_{end}-40"
+  tab = open_tab("/?design=7_14_220_rectangle_coral_lying_unlit_{points}")
+  tab.click("Print…")
+  expect tab.count(css(".note")) == 1 and tab.has_text(css(".note"), "stay clear")
+}
