@@ -2,10 +2,11 @@ import vectors { Vec3, vec2 }
 import ./design { DepthMm, Design }
 import ./model { Facet, Model }
 import ./outline { Outline }
+import ./plain { Plain }
 import ./pose { Place }
 import ./presets { Preset }
 import ./profile { Profile }
-import ./samples { Sketch, profile_of }
+import ./samples { Sketch, points_of, profile_of }
 import ./sheet { Sheet, Width }
 import ./spans { Depth }
 
@@ -147,5 +148,88 @@ test "a ring is warned of just if its paper runs into itself" (
 ) {
   for depth_mm in [1, 5, 12, 40] {
     expect_warned_rightly(Design { profile: ring.profile(), pleats, depth_mm, width_mm, outline })
+  }
+}
+
+// The tests below are of paper that meets exactly, where no facet need go through another. They ask
+// a plain model whether it crosses itself however its ends are laid: one a hair over, or a hair
+// under.
+
+// It tries this many threads each way on each facet. A crossing counts if it's at least this far
+// inside the cut edge and the strip's sides, so a margin below 0 takes in near misses.
+fn must_cross(design: Design, count: Int, margin_mm: F64) -> Bool {
+  sheet = design.sheet()
+  plain = Plain {
+    points: design.profile.points.map(point => vec2(F64(point.x), F64(point.y))),
+    pleats: design.pleats,
+    depth: sheet.depth_mm(),
+    spread: F64(design.width_mm),
+  }
+
+  edge = polygon.wound(design.outline.edge(sheet))
+  shares = List.filled_by(count, i => F64(i) / F64(count - 1))
+  (left, right) = (margin_mm / sheet.strip_mm(), 1.0 - margin_mm / sheet.strip_mm())
+  threads = shares.flat_map(share => {
+    x = left + (right - left) * share
+    [(vec2(x, 0.0), vec2(x, 1.0)), (vec2(left, share), vec2(right, share))]
+  })
+
+  [0.001, -0.001].all(lift => threads.any(((from, to)) => {
+    crossings = plain.with_end_lifted(lift).crossings(design.pleats, from, to)
+    crossings.any(places => places.all(place => depth_inside(edge, place) > margin_mm))
+  }))
+}
+
+fn depth_inside(edge: [Flat], place: Flat) -> F64 {
+  sides = List.filled_by(edge.size, i => (edge[i], edge[(i + 1) % edge.size]))
+  sides.map(((from, to)) => (to - from).normalize_or_zero().cross(place - from)).min()
+    else panic("no edge")
+}
+
+// Ways from the first span to the last, which both lie on y = 0 between x = 1 and 13. Some stay on
+// one side of that line, and some go round its end to the other.
+const ways_round: List<List<(Int, Int)>> = [
+  [(7, 4)],
+  [(14, 4), (0, 4)],
+  [(0, 4), (14, 4)],
+  [(14, 2), (7, 4), (0, 2)],
+  [(14, 4), (14, -4)],
+  [(14, 3), (14, -3), (0, -3)],
+]
+
+// A step along the line, which may slant, and a step away from it. The sheet's angles round
+// differently for each, which leaves the ends a little over or under each other.
+type Run = Int where 11 <= it <= 14
+type Rise = Int where 0 <= it <= 3
+type Height = Int where 10 <= it <= 15
+
+test "ends that lie on one line are warned of just if neither can be laid over the other" (
+  run: Run,
+  rise: Rise,
+  height: Height,
+  pleats: FewPleats,
+  depth_mm: DepthMm,
+  outline: Outline,
+) {
+  set_time_limit(120s)
+  for way in ways_round {
+    for (start, bend) in [(1, 5), (1, 9), (5, 9), (5, 13)] {
+      for (last_bend, end) in List.filled_by(16, i => (1 + i / 4 * 4, 1 + i % 4 * 4)) {
+        drawn: List<(Int, Int)> = [(start, 0), (bend, 0)] + way + [(last_bend, 0), (end, 0)]
+        pairs = drawn.map(((x, y)) => (x * run, 60 + x * rise + y * height))
+        profile = Profile.through(points_of(pairs)) else continue
+        design = Design { profile, pleats, depth_mm, width_mm: 100, outline }
+
+        // Ends whose pleats don't nest may touch at one point, where their bends meet. No rule says
+        // whether that's warned of.
+        do_nest = (way.size % 2 == 0) == (end > last_bend)
+        if find_clash(Form(design.sheet(), 1.0), outline) is none {
+          expect not must_cross(design, 20, 0.5)
+        } else if do_nest or last_bend != bend {
+          // Most crossings are found by a few threads, but one at a corner can be tiny.
+          expect [20, 2000].any(count => must_cross(design, count, -0.2))
+        }
+      }
+    }
   }
 }

@@ -134,6 +134,49 @@ pub fn Plain.outside(self) -> Vec3<F64> {
   high - low
 }
 
+// A spot on a facet, where x is its share of the way across the strip, and y of the way along.
+pub type Spot = Vec2<F64>
+
+// Where a spot is as seen from the side, on a span's facet in the strip that starts at this line.
+fn Plain.seen(self, span: Int, line: Int, spot: Spot) -> Vec2<F64> {
+  start = @corner(span, line).mix(@corner(span, line + 1), spot.x)
+  start.mix(@corner(span + 1, line).mix(@corner(span + 1, line + 1), spot.x), spot.y)
+}
+
+fn Plain.on_sheet(self, span: Int, line: Int, spot: Spot) -> Vec2<F64> {
+  start = @flat(span, line).mix(@flat(span, line + 1), spot.x)
+  start.mix(@flat(span + 1, line).mix(@flat(span + 1, line + 1), spot.x), spot.y)
+}
+
+// Where a thread that's drawn between two spots on each facet of a strip goes through another
+// facet. Each crossing is given as its two places on the sheet.
+pub fn Plain.crossings(self, line: Int, from: Spot, to: Spot) -> List<List<Vec2<F64>>> {
+  var found = List<List<Vec2<F64>>>()
+  for span in 0..@spans() {
+    for other in 0..@spans() {
+      if (span - other).abs() < 2 { continue }
+      heights = [from, to].map(spot => @forward(other).cross(@seen(span, line, spot) - @seen(other, line, spot)))
+      if heights[0] * heights[1] >= 0.0 { continue }
+      spot = from.mix(to, heights[0] / (heights[0] - heights[1]))
+      (start, end) = (@seen(other, line, vec2(spot.x, 0.0)), @seen(other, line, vec2(spot.x, 1.0)))
+      along = (@seen(span, line, spot) - start).dot(end - start) / (end - start).length_squared()
+      if 0.0 <= along <= 1.0 {
+        found.push([@on_sheet(span, line, spot), @on_sheet(other, line, vec2(spot.x, along))])
+      }
+    }
+  }
+
+  found
+}
+
+// The same, with its last span moved this far to its left.
+pub fn Plain.with_end_lifted(self, mm: F64) -> Plain {
+  forward = @forward(@spans() - 1)
+  var points = @points
+  for edit point in points[@spans() - 1..] { point += vec2(-forward.y, forward.x) * mm }
+  Plain { ..self, points }
+}
+
 // What's drawn of some lines on real paper, when each stops 2 mm short of any place where four end.
 // One that would be left under 0.1 mm long stops a third of its length short.
 pub fn with_gaps(lines: [Segment]) -> List<Segment> {
