@@ -115,7 +115,7 @@ Measuring a profile and choosing its depth are proved never to panic, but placin
 
 Two checks cover what you see:
 
-- **A plain model** (site/src/plain.tests) shares no code with the page. For generated designs and those at the limits, the depth, every crease and every facet that the page draws have to match it. That covers the uncut, finished form from one camera. The gaps, the folded size and the distances in the warnings are compared with it too.
+- **A plain model** (site/src/plain.tests) shares no code with the page. For generated designs and those at the limits, the depth, every crease and every facet that the page draws have to match it. That covers the uncut, finished form from one camera. The gaps, the folded size, the distances in the warnings, and whether ends that lie on one line have to cross are compared with it too.
 - **test/ink.py** reads the built page's pixels for one design, on a light and a dark screen and with the print styles. That covers one page, turned pages and pages at 150%, and a gap in print at two sizes, but no gap on the screen. It also counts and measures the sheets in a PDF, on each paper. Nothing has been sent to a real printer.
 
 The warning that paper runs into itself, the order in which facets are painted, the controls and saving are only tested. The shading was mostly judged by eye.
@@ -124,7 +124,7 @@ The warning that paper runs into itself, the order in which facets are painted, 
 
 - **A lampshade is a ring that stands on end.** Straight, parallel pleats can't go round an upright axis and follow a curved side view unless their facets twist, which the brief rules out. So the profile is the shade's rim, and its ends are taped together.
 - **A profile has 2 to 20 points,** on a board of 240 × 180 mm at 100%, with neighbors at least 10 mm apart. A bend stays about 2° from straight, where its zigzag would be endless, and from doubling back. A dragged point goes to the nearest allowed place within 16 mm each way of the pointer, or else stays where it is. A point can't be removed if that would break these limits.
-- **A line may cross itself.** The page then warns that the paper runs into itself, but changes nothing. A ring's ends may meet or lie flat on each other, and two ridges may touch. Other paper that lies flat on paper is warned of too. Only the finished form is checked, and not the stages on the way to it.
+- **A line may cross itself.** The page then warns that the paper runs into itself, but changes nothing. Two ridges may touch, and the line's ends may meet, or lie flat on each other if one can be laid over the other, as for gluing. That can't be done if each runs past any part of the other's zigzag, and the paper beyond both zigzags is on the same side. Other paper that lies flat on paper is warned of too. Paper that goes less than 0.2 mm into paper, at 100%, may count as touching. Only the finished form is checked, and not the stages on the way to it.
 - **Paper has no thickness here.**
 - **Ctrl+Z in a size field undoes the typing,** as in any text field. The Undo button takes back the size.
 

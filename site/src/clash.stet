@@ -13,25 +13,21 @@ import ./sheet { Flat, Node, Sheet }
 // Paper that only meets, as the ends of a ring do, isn't a clash.
 const touch_mm = 0.2
 
-// What's left of a facet, apart from what's within `touch_mm` of the sheet's ends or the strip's
-// sides.
+// What's left of a facet or a crease, apart from what's within `touch_mm` of the sheet's ends or
+// the strip's sides.
 data Piece { flats: List<Flat>, pose: Pose }
 
 // Returns a place in the side view.
 pub fn find_clash(form: Form, outline: Outline) -> Corner? {
   (sheet, line) = (form.sheet, form.sheet.pleats)
-  (inner, edge) = (inner_part(sheet, line), outline.edge(sheet))
-  pieces = List.filled_by(sheet.spans.size, row => {
-    node = Node { row, line }
-    flats = polygon.overlap(polygon.overlap(sheet.facet(node), inner), edge)
-    Piece { flats, pose: form.pose(node) }
-  })
-
+  edge = outline.edge(sheet)
+  pieces = List.filled_by(sheet.spans.size, row => facet_at(form, edge, row))
+  touching = touching_at_seam(form, edge, pieces)
   var clashes = List<(Flat, Pose)>()
   for i in 2..pieces.size {
     for j in 0..i - 1 {
-      is_seam = j == 0 and i == pieces.size - 1
-      flat = meeting(pieces[i], pieces[j], is_seam) else continue
+      if touching.has((j, i)) { continue }
+      flat = meeting(pieces[i], pieces[j]) else continue
       clashes.push((flat, pieces[j].pose))
     }
   }
@@ -42,23 +38,70 @@ pub fn find_clash(form: Form, outline: Outline) -> Corner? {
   pose.place(flat).xy()
 }
 
+fn facet_at(form: Form, edge: [Flat], row: Int) -> Piece {
+  node = Node { row, line: form.sheet.pleats }
+  trimmed(form, edge, node, form.sheet.facet(node))
+}
+
+// The crease at which that facet begins.
+fn crease_at(form: Form, edge: [Flat], row: Int) -> Piece {
+  node = Node { row, line: form.sheet.pleats }
+  trimmed(form, edge, node, form.sheet.row(row)[node.line..node.line + 2])
+}
+
+fn trimmed(form: Form, edge: [Flat], node: Node, whole: [Flat]) -> Piece {
+  flats = polygon.overlap(polygon.overlap(whole, inner_part(form.sheet, node.line)), edge)
+  Piece { flats, pose: form.pose(node) }
+}
+
 fn inner_part(sheet: Sheet, line: Int) -> List<Flat> {
   low = vec2(F64(line) * sheet.strip_mm(), 0.0) + touch_mm
   high = vec2(F64(line + 1) * sheet.strip_mm(), sheet.length_mm()) - touch_mm
   [low, vec2(high.x, low.y), high, vec2(low.x, high.y)]
 }
 
+// The sheet's ends may lie flat on each other, if one can be laid over the other. This returns the
+// rows of the facets that then only touch, in pairs. Their heights can't tell which end is on top,
+// since rounding decides those.
+fn touching_at_seam(form: Form, edge: [Flat], pieces: [Piece]) -> List<(Int, Int)> {
+  last = pieces.size - 1
+  if last < 2 { return [] }
+  (start, after_start, before_end, end) = (pieces[0], pieces[1], pieces[last - 1], pieces[last])
+  if not end.is_level_with(start) or before_end.is_level_with(start) { return [] }
+
+  // Beyond each end's bend, the next facet leaves the plane that the two ends share.
+  at_bends: List<(Int, Int)> = [(0, last - 1), (1, last)]
+
+  // If the paper leaves by one side and comes back from the other, each end keeps to its own side.
+  if after_start.heads_left_of(start) == before_end.heads_left_of(start) {
+    return at_bends + [(0, last), (1, last - 1)]
+  }
+
+  // Otherwise an end that runs past the other's bend has to lie outside it, and they can't both.
+  is_locked = end.covers(crease_at(form, edge, 1)) and start.covers(crease_at(form, edge, last))
+  if is_locked { at_bends } else { at_bends + [(0, last)] }
+}
+
+fn Piece.is_level_with(self, other: Piece) -> Bool {
+  @flats.size >= 3 and are_level(@seen_from(other))
+}
+
+fn Piece.heads_left_of(self, other: Piece) -> Bool { other.heading().cross(@heading()) > 0.0 }
+
+// Whether it has paper at any part of a crease that's level with it.
+fn Piece.covers(self, crease: Piece) -> Bool {
+  @flats.size >= 3
+    and not polygon.overlap(crease.seen_from(self).map(corner => corner.over), @flats).is_empty()
+}
+
 // Returns the middle of the part of `other` that `one` runs into.
-fn meeting(one: Piece, other: Piece, is_seam: Bool) -> Flat? {
+fn meeting(one: Piece, other: Piece) -> Flat? {
   if one.flats.size < 3 or other.flats.size < 3 { return none }
-  corners = one.flats.map(flat => seen_from(other.pose, one.pose, flat))
+  corners = one.seen_from(other)
 
-  // A ring's ends may lie flat on each other. Other paper that does so could go on to leave by the
-  // far side, without any one facet crossing another.
-  lies_flat = corners.all(corner => corner.height.abs() < touch_mm)
-  if lies_flat and is_seam { return none }
-
-  level = if lies_flat { corners.map(corner => corner.over) } else { where_level(corners) }
+  // Paper that lies flat on paper could go on to leave by the far side, without any one facet
+  // crossing another.
+  level = if are_level(corners) { corners.map(corner => corner.over) } else { where_level(corners) }
   shared = polygon.overlap(level, other.flats)
   var low = try shared.first(), high = low
   for flat in shared { (low, high) = (low.min(flat), high.max(flat)) }
@@ -69,11 +112,17 @@ fn meeting(one: Piece, other: Piece, is_seam: Bool) -> Flat? {
 // side view.
 data Sighting { over: Flat, height: F64 }
 
-fn seen_from(viewer: Pose, pose: Pose, flat: Flat) -> Sighting {
-  heading = vec2(viewer.heading.x, viewer.heading.y)
-  away = (pose.place(flat) - viewer.place(vec2(flat.x, 0.0))).xy()
-  Sighting { over: vec2(flat.x, heading.dot(away)), height: heading.cross(away) }
+fn Piece.seen_from(self, viewer: Piece) -> List<Sighting> {
+  heading = viewer.heading()
+  @flats.map(flat => {
+    away = (@pose.place(flat) - viewer.pose.place(vec2(flat.x, 0.0))).xy()
+    Sighting { over: vec2(flat.x, heading.dot(away)), height: heading.cross(away) }
+  })
 }
+
+fn Piece.heading(self) -> Corner { vec2(@pose.heading.x, @pose.heading.y) }
+
+fn are_level(corners: [Sighting]) -> Bool { corners.all(corner => corner.height.abs() < touch_mm) }
 
 // The points where a facet's sides go from over the viewer to under it, or back.
 fn where_level(corners: [Sighting]) -> List<Flat> {
