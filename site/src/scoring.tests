@@ -1,7 +1,7 @@
 // The switch for gaps at meeting points, and the lines that it gives on the screen, in the file and
 // on paper.
 import test_tabs { BrowserTab, css, open_tab }
-import ./reading { choose_several, earlier_on, enter, expect_printed }
+import ./reading { choose_several, earlier_on, enter, expect_printed, pieces_of }
 
 with test_tabs
 
@@ -86,6 +86,33 @@ test "a crease that's too short for its gaps keeps its middle third" {
   // The pleats are held to 18 mm, which leaves a ridge of 2 mm between the tips, from 59 to 61.
   tab = open_with_gaps("/?design=2_24_160_rectangle_gold_lying_unlit_0-0_0-50_20-50_20-10")
   expect saved(tab)[1].contains("M87.73,59.67 87.73,60.33")
+}
+
+// A path's shortest lines are this many and this long. Each end is written to a hundredth.
+fn expect_shortest(data: Str, count: Int, mm: F64) {
+  lengths = pieces_of(data).map(line => (line[1] - line[0]).length()).sorted_by(it => it)
+  expect lengths[..count].all(length => length.is_near(mm, 0.011)) and lengths[count] > mm + 1.0
+}
+
+test "the Vault's shortest ridges are never left as specks, in the file or on paper" {
+  (size, mm) = each(("152", 1.37), ("100", 0.9), ("230", 2.21))
+  tab = open_with_gaps("/")
+  enter(tab, "Size", size)
+  expect_shortest(saved(tab)[1], 13, mm)
+  if size == "152" { expect saved(tab)[1].contains("M63.98,130.18 63.98,131.55M") }
+
+  tab.click("Print…")
+  choose_several(tab)
+  tab.click("Print")
+  tab.set_printing(true)
+  expect_shortest(printed(tab)[1], 13, mm)
+}
+
+test "a short crease that has one gap loses a third of its length, until that's 2 mm" {
+  tab = open_with_gaps("/?design=1_16_60_rectangle_gold_lying_unlit_0-0_0-13_30-13")
+  expect saved(tab)[1..] == ["M34,0 34,3.33M0,21 32.19,5.85M35.81,5.85 68,21", "M34,7 34,43"]
+  enter(tab, "Size", "200")
+  expect saved(tab)[1].starts_with("M68,0 68,8M")
 }
 
 test "a gap is 2 mm at the printed size, and there's none where a page ends" {
