@@ -48,6 +48,15 @@ pub proof fn stays_on_its_line(gaps: Gaps, from: Flat, to: Flat, percent: Percen
   }
 }
 
+// No crease is left as a speck. What's drawn goes at least a third as far, across and along.
+pub proof fn leaves_a_third(gaps: Gaps, from: Flat, to: Flat, percent: Percent) {
+  require is_in_reach(from), is_in_reach(to)
+
+  spec drawn = gaps.shorten(from, to, percent)
+  claim (drawn.1.x - drawn.0.x).abs() >= (to.x - from.x).abs() / 3.0 - 1e-6
+  claim (drawn.1.y - drawn.0.y).abs() >= (to.y - from.y).abs() / 3.0 - 1e-6
+}
+
 // A gap is 2 mm of real paper, on any line that has room for it.
 pub proof fn gap_is_2_mm(gaps: Gaps, from: Flat, to: Flat, percent: Percent) {
   require is_in_reach(from), is_in_reach(to)

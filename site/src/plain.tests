@@ -177,14 +177,14 @@ pub fn Plain.with_end_lifted(self, mm: F64) -> Plain {
   Plain { ..self, points }
 }
 
-// What's drawn of some lines on real paper, when each stops 2 mm short of any place where four end.
-// One that would be left under 0.1 mm long stops a third of its length short.
+// What's drawn of some lines on real paper, when each stops short of any place where four end, by
+// 2 mm or a third of its length, whichever is less.
 pub fn with_gaps(lines: [Segment]) -> List<Segment> {
   ends = lines.flat_map(line => line)
   lines.map(line => {
     meets = line.map(end => ends.count(other => (other - end).length() < 1e-9) == 4)
     (length, way) = ((line[1] - line[0]).length(), (line[1] - line[0]).normalize_or_zero())
-    gap = if length - 2.0 * F64(meets.count(it => it)) < 0.1 { length / 3.0 } else { 2.0 }
+    gap = min(2.0, length / 3.0)
     [
       if meets[0] { line[0] + way * gap } else { line[0] },
       if meets[1] { line[1] - way * gap } else { line[1] },
