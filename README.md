@@ -9,12 +9,6 @@ It's written in Stet, whose pages are experimental. It has been tried only in Ch
     stet test --scripts   # also checks the built page's pixels, with Python 3
     stet prove            # proves the claims
 
-## Questions for the owner
-
-The page does as each says until you decide.
-
-1. **What should be drawn of a crease that's too short for its gaps?** Two gaps take 4 mm, but zigzags may come within 2 mm of each other, as the Vault's nearly do, and a small size or a leaf's edge leaves creases shorter still. Full gaps would wipe such a crease out. That breaks two older rules: that every crease is in the pattern, and that ridges and valleys differ by two at each meeting point. So where full gaps would leave under 0.1 mm, each of that crease's gaps is a third of its length. A crease that's only a little longer keeps its full gaps, and so is just a speck. A higher limit than 0.1 mm would make those easier to see, and would narrow more gaps.
-
 ## Using it
 
 - **Profile.** Pick a design at the top, then drag a point, or pull a + to add a bend. The arrow keys move a point by 1 mm, or 10 with Shift. Delete removes it, Escape takes back a drag, and Ctrl+Z undoes.
@@ -42,7 +36,7 @@ Four scores on one spot can wear through the paper. With this switch on, each cr
 
 - A gap is 2 mm of real paper: at your size on the screen and in the SVG, and at the printed size on paper.
 - An end that's on the cut edge stays there, and a crease that runs on to the next page has no gap there.
-- No crease is lost. If its gaps would leave under 0.1 mm of it, each is a third of its length instead.
+- On a crease under 6 mm, each gap is a third of its length instead, whether it has one gap or two. That's its length as cut, in real paper. So at least a third of every crease is left.
 - Gaps only take ink away. They don't change the cut edge, the counts of folds, the form, the depth, the warnings, the sheet's size, or the pages and their map.
 
 ### Printing
@@ -92,8 +86,8 @@ The proofs hold for every design, and the names in brackets say where to find th
 | At each interior meeting point, ridges and valleys differ by exactly two. | Four creases meet at each such point, three of one kind and one of the other (`creases_of`). Cutting the sheet keeps that true at every point inside the cut edge (`Pattern.new`). | That each crease is marked the way that it folds in the model, and that there are as many pleats as you asked for. |
 | Every crease is in the pattern. | There's one crease wherever two facets share a side, and none elsewhere (`creases_of`). Before any gaps, an uncut sheet has each from end to end (`Pattern.new`). | Where a leaf's edge cuts a crease, and that a crease is kept if both its ends are cut away. |
 | Ridges and valleys are marked differently, and the sheet prints. | Nothing. | The colors and dashes, the 50 mm bar, and that each page comes out on one sheet of your paper. |
-| Gaps only take ink away. | Every crease, its kind, the cut edge and the sheet's size are kept. Gaps are only at meeting points inside the cut edge (`Pattern.with_gaps`), and what's left of a crease lies on that crease (`stays_on_its_line`). | That a very short crease still shows. That's tested on the Vault, but at a leaf's edge one can be too short to draw, even without gaps. |
-| A gap is 2 mm of real paper. | A line ends 2 mm from its meeting point, to within 0.001 mm, if it's at least 4.101 mm long on the paper, or 2.101 mm with one gap (`gap_is_2_mm`). | The gaps of shorter lines, the switch, and that a printed gap is bare. On the screen, a large sheet's lines can be thick enough to hide their gaps, which is a bug in REVIEWS.md. |
+| Gaps only take ink away. | Every crease, its kind, the cut edge and the sheet's size are kept. Gaps are only at meeting points inside the cut edge (`Pattern.with_gaps`), and what's left of a crease lies on that crease (`stays_on_its_line`) and is at least a third of it (`leaves_a_third`). | That a very short crease still shows. That's tested on the Vault, but at a leaf's edge one can be too short to draw, even without gaps. |
+| A gap is 2 mm of real paper, or a third of its crease if that's less. | A line ends 2 mm from its meeting point, to within 0.001 mm, if it's at least 6 mm long on the paper (`gap_is_2_mm`). A shorter one ends a third of its length from it (`short_gap_is_a_third`). | The switch, and that a printed gap is bare. On the screen, a large sheet's lines can be thick enough to hide their gaps, which is a bug in REVIEWS.md. |
 | Paper of the stated size is large enough. | Each figure is the fewest whole millimeters that hold the measured length at your size (`Length.mm_to_hold`). | |
 | Size and paper never change the shape. | A design has the same sheet at every size (`size_keeps_the_sheet`). Scaling multiplies every length alike, and turning is a quarter turn clockwise. Both keep every crease and its kind (`Pattern.at_size`, `Pattern.turned`). | That a pattern at 100% is unchanged. |
 | A typed figure gives the largest size that's no larger. | The size is the largest from 25 to 400 whose rounded figure is within your limit, and the limit is refused only if there's none (`Length.largest_size`, `Length.steps_at`). | Reading what you type. Press Enter before you click a slider, or the size can be wrong, which is a bug in REVIEWS.md. |
@@ -111,7 +105,7 @@ The proofs hold for every design, and the names in brackets say where to find th
 
 The 2 mm between zigzags and the model's tolerances are at 100%, and grow or shrink with your size.
 
-Measuring a profile and choosing its depth are proved never to panic, but placing the creases and making the model aren't. Some proofs rely on limits, such as that the side view stays within 7 m of the origin, and those that aren't proved are checked as the page runs. The two about where a gap ends assume a sheet under 10 m. The longest is under 6 m, but that isn't proved.
+Measuring a profile and choosing its depth are proved never to panic, but placing the creases and making the model aren't. Some proofs rely on limits, such as that the side view stays within 7 m of the origin, and those that aren't proved are checked as the page runs. Three of those about gaps assume a sheet under 10 m. The longest is under 6 m, but that isn't proved.
 
 Two checks cover what you see:
 

@@ -6,33 +6,24 @@ part proofs/gaps
 
 const gap_mm = 2.0
 
-// A shorter line could be lost when its ends are written to a hundredth, on a sheet that's at 400%.
-const least_line_mm = 0.1
-
 // Which of a line's ends have a gap.
 pub data Gaps { at_start: Bool, at_end: Bool }
 
-fn Gaps.count(self) -> F64 {
-  (if @at_start { 1.0 } else { 0.0 }) + (if @at_end { 1.0 } else { 0.0 })
-}
-
-// What's drawn of a line. It's at 100%, with gaps that come to 2 mm at the size that's given.
+// What's drawn of a line. It's at 100%, with gaps that are for the size that's given.
 pub fn Gaps.shorten(self, from: Flat, to: Flat, percent: Percent) -> (Flat, Flat) {
   claim @at_start or identical(result.0, from)
   claim @at_end or identical(result.1, to)
 
-  share = @share_of((to - from).length() * scale_of(percent))
+  share = share_of((to - from).length() * scale_of(percent))
   (
     if @at_start { from.mix(to, share) } else { from },
     if @at_end { to.mix(from, share) } else { to },
   )
 }
 
-// How much of a line each gap takes. Every crease has to stay in the pattern, so one that has no
-// room for full gaps gets narrower ones.
-fn Gaps.share_of(self, length_mm: F64) -> F64 {
-  has_room = length_mm - @count() * gap_mm >= least_line_mm
-  if has_room { gap_mm / length_mm } else { 1.0 / 3.0 }
+// How much of a line each gap takes, which is 2 mm or a third, whichever is less.
+fn share_of(length_mm: F64) -> F64 {
+  if length_mm >= 3.0 * gap_mm { gap_mm / length_mm } else { 1.0 / 3.0 }
 }
 
 // Gaps only take ink away. What's drawn runs from one point of the line to a later one.
@@ -55,15 +46,22 @@ pub proof fn leaves_a_third(gaps: Gaps, from: Flat, to: Flat, percent: Percent) 
   spec drawn = gaps.shorten(from, to, percent)
   claim (drawn.1.x - drawn.0.x).abs() >= (to.x - from.x).abs() / 3.0 - 1e-6
   claim (drawn.1.y - drawn.0.y).abs() >= (to.y - from.y).abs() / 3.0 - 1e-6
+
+  spec share = share_of((to - from).length() * scale_of(percent))
+  prove 0.0 <= share <= 1.0 / 3.0 + 1e-12
+  moves_a_third_at_most(from, to, share)
+  moves_a_third_at_most(to, from, share)
+  a_third_is_left(from.x, drawn.0.x, drawn.1.x, to.x)
+  a_third_is_left(from.y, drawn.0.y, drawn.1.y, to.y)
 }
 
-// A gap is 2 mm of real paper, on any line that has room for it.
+// A gap is 2 mm of real paper, on a line of 6 mm or more.
 pub proof fn gap_is_2_mm(gaps: Gaps, from: Flat, to: Flat, percent: Percent) {
   require is_in_reach(from), is_in_reach(to)
 
   spec scale = F64(percent) / 100.0
 
-  require (to - from).length() * scale >= if gaps.at_start and gaps.at_end { 4.101 } else { 2.101 }
+  require (to - from).length() * scale >= 6.0
 
   spec drawn = gaps.shorten(from, to, percent)
   claim if gaps.at_start { ((drawn.0 - from).length() * scale - 2.0).abs() <= 0.001 }
@@ -72,6 +70,15 @@ pub proof fn gap_is_2_mm(gaps: Gaps, from: Flat, to: Flat, percent: Percent) {
   spec length = (to - from).length()
   moves_2_mm(from, to, length, scale)
   moves_2_mm(to, from, length, scale)
+}
+
+// On a shorter line, it's a third.
+pub proof fn short_gap_is_a_third(gaps: Gaps, from: Flat, to: Flat, percent: Percent) {
+  require (to - from).length() * (F64(percent) / 100.0) < 6.0
+
+  spec drawn = gaps.shorten(from, to, percent)
+  claim if gaps.at_start { identical(drawn.0, from.mix(to, 1.0 / 3.0)) }
+  claim if gaps.at_end { identical(drawn.1, to.mix(from, 1.0 / 3.0)) }
 }
 
 // This is 10 m, and the longest sheet is under 6.

@@ -22,10 +22,14 @@ test "a gap is 2 mm at the size that it's for" {
   expect drawn_of(30.0, both, 400) == "M0,0.5 0,29.5" and drawn_of(30.0, both, 25) == "M0,8 0,22"
 }
 
-test "gaps are only narrowed where they'd leave under 0.1 mm of a line" {
-  expect drawn_of(4.11, both, 100) == "M0,2 0,2.11"
+test "a gap is a third of a line that's under 6 mm, whether it has one gap or two" {
+  expect drawn_of(6.03, both, 100) == "M0,2 0,4.03"
+    and drawn_of(5.97, both, 100) == "M0,1.99 0,3.98"
+  expect drawn_of(6.03, first, 100) == "M0,2 0,6.03"
+    and drawn_of(5.97, first, 100) == "M0,1.99 0,5.97"
+  expect drawn_of(4.11, both, 100) == "M0,1.37 0,2.74"
     and drawn_of(4.08, both, 100) == "M0,1.36 0,2.72"
-  expect drawn_of(2.11, first, 100) == "M0,2 0,2.11"
+  expect drawn_of(2.13, first, 100) == "M0,0.71 0,2.13"
     and drawn_of(2.07, first, 100) == "M0,0.69 0,2.07"
   expect drawn_of(12.0, both, 25) == "M0,4 0,8" and drawn_of(0.0, both, 100) == "M0,0 0,0"
 }

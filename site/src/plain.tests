@@ -155,7 +155,9 @@ pub fn Plain.crossings(self, line: Int, from: Spot, to: Spot) -> List<List<Vec2<
   for span in 0..@spans() {
     for other in 0..@spans() {
       if (span - other).abs() < 2 { continue }
-      heights = [from, to].map(spot => @forward(other).cross(@seen(span, line, spot) - @seen(other, line, spot)))
+      heights = [from, to].map(
+        spot => @forward(other).cross(@seen(span, line, spot) - @seen(other, line, spot))
+      )
       if heights[0] * heights[1] >= 0.0 { continue }
       spot = from.mix(to, heights[0] / (heights[0] - heights[1]))
       (start, end) = (@seen(other, line, vec2(spot.x, 0.0)), @seen(other, line, vec2(spot.x, 1.0)))
