@@ -1,5 +1,5 @@
 import test_tabs { BrowserTab, css, open_tab }
-import ./reading { earlier_on, enter, pick_earlier }
+import ./reading { earlier_on, enter, pick_earlier, track_at }
 
 with test_tabs
 
@@ -144,4 +144,29 @@ test "each figure can be typed, and it's the rounded figure that counts" {
   tab = open_tab("/")
   enter(tab, field, typed)
   expect figures_on(tab) == expected
+}
+
+fn click_track(tab: BrowserTab, slider: Str, amount: Int) {
+  (x, y) = track_at(tab, slider, amount)
+  tab.point_at(slider, x, y)
+  tab.pointer_down()
+  tab.pointer_up()
+  expect tab.value(slider) == "{amount}"
+}
+
+test "a figure that's typed without Enter is for the design before she clicked a slider" {
+  tab = open_tab("/")
+  tab.type("Folded spread", "300")
+  click_track(tab, "Spread", 58)
+  expect tab.value("Size") == "136" and tab.value("Folded spread") == "79"
+  expect tab.texts(css("#sheet-size")) == ["278 × 455 mm"]
+  tab.click("Undo")
+  expect tab.value("Size") == "136" and tab.value("Folded spread") == "299"
+  tab.click("Undo")
+  expect figures_on(tab) == "100 214 118 220" and tab.is_disabled("Undo")
+
+  tab.click("Plain")
+  tab.type("Folded height", "20")
+  click_track(tab, "Depth", 2)
+  expect tab.value("Size") == "146"
 }
