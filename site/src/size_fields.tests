@@ -170,3 +170,54 @@ test "a figure that's typed without Enter is for the design before she clicked a
   click_track(tab, "Depth", 2)
   expect tab.value("Size") == "146"
 }
+
+// What's shown and what's saved, now and after each Undo.
+fn steps_back(tab: BrowserTab) -> List<Text> {
+  var steps = List<Text>()
+  loop {
+    steps.push("{figures_on(tab)} {tab.stored(:local, "design") else ""}")
+    if tab.is_disabled("Undo") { return steps }
+    tab.click("Undo")
+  }
+}
+
+// A press at a place in a control, which then moves this far to the right.
+const presses: List<(Text, F64, F64, F64)> = [
+  ("Number", 20.0, 8.0, 60.0), ("Depth", 20.0, 8.0, 0.0), ("Spread", 20.0, 8.0, 0.0),
+  ("Spread", 20.0, 8.0, 60.0), (css("#board"), 20.0, 150.0, -20.0),
+  (css("#board"), 26.0, 123.0, -20.0), ("Plain", 9.0, 9.0, 0.0), ("Cut to a leaf", 9.0, 9.0, 0.0),
+  ("Gold paper", 9.0, 9.0, 0.0), ("Stand on end", 9.0, 9.0, 0.0), ("Undo", 9.0, 9.0, 0.0),
+  ("Size", 9.0, 9.0, 0.0), (css("#form"), 0.0, 0.0, 20.0),
+]
+
+test "whatever she clicks or touches after typing a figure, it's as if she had pressed Enter" {
+  set_time_limit(120s)
+  (is_touch, (target, x, y, move)) = (each(false, true), presses[each(0..presses.size)])
+  steps = ["enter", "no enter"].map(way => {
+    tab = open_tab("/", browser: way)
+    tab.type("Number", "3")
+    tab.type(if target == "Spread" { "Folded spread" } else { "Folded width" }, "300")
+    if way == "enter" { tab.press("enter") }
+    if is_touch {
+      tab.finger_down(target, x, y)
+      if move != 0.0 { tab.finger_move(target, x + move, y) }
+      tab.finger_up()
+    } else {
+      tab.point_at(target, x, y)
+      tab.pointer_down()
+      tab.point_at(target, x + move, y)
+      tab.pointer_up()
+    }
+
+    steps_back(tab)
+  })
+
+  expect steps[1] == steps[0]
+}
+
+test "a click in the field that she's typing in doesn't enter its figure" {
+  tab = open_tab("/")
+  tab.type("Folded spread", "300")
+  tab.click("Folded spread")
+  expect figures_on(tab) == "100 214 118 300" and tab.is_focused("Folded spread")
+}
