@@ -29,6 +29,7 @@ A design has a Size, a whole percentage from 25 to 400, which is saved, linked, 
 - The sheet's stated size is rounded up to a whole millimeter at every size, on the screen, in the dialog and in the captions, so that paper of that size is large enough. A length that's exactly whole stays as it is.
 - The folded width and height are measured as on the board, over the outside of the uncut, finished form, whether it stands or lies. They and the spread are shown to the nearest millimeter, with halves going up.
 - Type over one of those three, and Size becomes the largest at which that figure, as it's shown, is no more than you typed. If there's none, or it isn't a number, the page says why and changes nothing. It does the same for a Size that isn't a whole number from 25 to 400.
+- What you type is entered when you press Enter, leave the field, or click or touch anything else. It applies to the design that was showing as you typed, and is its own step for Undo.
 
 ### Gaps at meeting points
 
@@ -90,7 +91,7 @@ The proofs hold for every design, and the names in brackets say where to find th
 | A gap is 2 mm of real paper, or a third of its crease if that's less. | A line ends 2 mm from its meeting point, to within 0.001 mm, if it's at least 6 mm long on the paper (`gap_is_2_mm`). A shorter one ends a third of its length from it (`short_gap_is_a_third`). | The switch, and that a printed gap is bare. On the screen, a large sheet's lines can be thick enough to hide their gaps, which is a bug in REVIEWS.md. |
 | Paper of the stated size is large enough. | Each figure is the fewest whole millimeters that hold the measured length at your size (`Length.mm_to_hold`). | |
 | Size and paper never change the shape. | A design has the same sheet at every size (`size_keeps_the_sheet`). Scaling multiplies every length alike, and turning is a quarter turn clockwise. Both keep every crease and its kind (`Pattern.at_size`, `Pattern.turned`). | That a pattern at 100% is unchanged. |
-| A typed figure gives the largest size that's no larger. | The size is the largest from 25 to 400 whose rounded figure is within your limit, and the limit is refused only if there's none (`Length.largest_size`, `Length.steps_at`). | Reading what you type. Press Enter before you click a slider, or the size can be wrong, which is a bug in REVIEWS.md. |
+| A typed figure gives the largest size that's no larger. | The size is the largest from 25 to 400 whose rounded figure is within your limit, and the limit is refused only if there's none (`Length.largest_size`, `Length.steps_at`). | Reading what you type, and that it applies to the design that was showing. |
 | One page is as large as fits. | It's at your size if that fits either way round, and otherwise at the largest whole size that does. It's turned only if it has to be (`on_one_page`). | The four papers' areas. |
 | Joined pages give the whole pattern. | The rows and columns are the fewest that cover the sheet (`pages_along`). A page is left out only if its area has none of the cut sheet (`nothing_is_missing`, `shut_out_is_outside`). The pattern is turned just when that saves pages (`on_several_pages`), and at most 100 are printed (`to_print`). Neighboring pages share two marks, and no mark is cut off (`neighbors_share_targets`, `targets_are_whole`). | That the area which is checked is the one that the page would print, and that every empty page is left out. Also that each page has its part and its marks in place, neither stretched nor mirrored. |
 | Facets keep their size between the sheet and the model. | The model has a piece for every facet (`Model.new`). Each side and diagonal is as long as on the sheet, to within 0.04 mm, at every stage of folding (`Facet`). | That each piece is all the paper that its facet has, cut or uncut. |

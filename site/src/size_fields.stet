@@ -1,4 +1,5 @@
 // The fields that set the design's size, as a percentage or by how large it is when folded.
+import browser
 import widgets/toasts
 import ./design { Design }
 import ./size { Length, SizePercent, max_size, min_size, read_size }
@@ -42,6 +43,12 @@ view Figure(label: Str, length: Length) {
   />
 }
 
+// A slider or the board changes the design before the focus leaves a field, and a finger may never
+// take the focus at all. So a press elsewhere first leaves the field, which enters what's typed.
+fn leave_at_any_press(field: HTMLElement) {
+  document.on_pointerdown(event => if event.target != field { field.blur() }, capture: true)
+}
+
 // Once its handler has run, the field shows `amount` again, whatever was typed.
 view Field(label: Str, unit: Str, amount: Int, on.type: Text) {
   <label>
@@ -52,6 +59,7 @@ view Field(label: Str, unit: Str, amount: Int, on.type: Text) {
         inputmode="decimal"
         autocomplete="off"
         value="{amount}"
+        on.mount={leave_at_any_press(element)}
         on.change={on.type(value)}
       />
       <span>{unit}</span>
