@@ -12,7 +12,7 @@ It's written in Stet, whose pages are experimental. It has been tried only in Ch
 ## Using it
 
 - **Profile.** Pick a design at the top, then drag a point, or pull a + to add a bend. The arrow keys move a point by 1 mm, or 10 with Shift. Delete removes it, Escape takes back a drag, and Ctrl+Z undoes.
-- **Pleats.** Set their number, their depth and how far they spread. If zigzags would meet, the pleats get shallower and the span at fault turns yellow. Your depth comes back when there's room.
+- **Pleats.** Set their number, their depth and how far they spread. If zigzags would meet, the pleats get shallower and the span at fault turns yellow. Your depth comes back when there's room. If the browser cancels a touch, for a call or to scroll, the slider goes back, as a dragged point does.
 - **Form.** Drag to turn it, or press Fold it to watch the sheet fold. It can stand on end, with a light inside.
 - **Sheet.** Ridges are solid red and valleys are dashed blue. Cut it to a rectangle or a leaf, and leave gaps at its meeting points if you like. Print it on one page or at your size on several, or save it as an SVG.
 

@@ -59,6 +59,11 @@ view Slider(label: Str, reading: Str, low: Int, high: Int, amount: Int, on.slide
       aria-valuetext={reading}
       on.input={on.slide(value)}
       on.change={studio.commit()}
+      // A slide that ends where it began sends no change, even if another finger saved it midway.
+      on.pointerup={studio.commit()}
+      on.pointercancel={studio.cancel()}
+      // A finger that the browser has taken over to scroll can go on moving the slider.
+      on.touchcancel={studio.cancel()}
     />
     <span class="number" aria-hidden="true">{reading}</span>
   </div>
