@@ -4,6 +4,7 @@
 A page test can read a line's attributes, but not what the style sheets make of them.
 """
 import base64
+import collections
 import contextlib
 import fcntl
 import functools
@@ -35,6 +36,8 @@ LINES = [
 
 # Its sheet is 306 by 840 mm, so it takes several pages of any paper, with long captions.
 LARGE_DESIGN = "2_14_300_rectangle_gold_lying_unlit_0-0_0-180_240-180_240-0_0-0"
+
+PAPER_COLOR = [255, 253, 248]
 
 PIXELS_PER_MM = 96 / 25.4
 PIXEL_RATIO = 3
@@ -112,13 +115,25 @@ class Browser:
         """Clicks with the mouse, once nothing on the page is moving."""
         middle = self.wait_for("""label => {
             const box = [...document.querySelectorAll("button, label")]
-              .find(control => new RegExp(label).test(control.textContent.trim()))
+              .find(control => new RegExp(label).test(control.ariaLabel ?? control.textContent.trim()))
               ?.getBoundingClientRect()
             const isStill = document.getAnimations().every(one => one.playState != "running")
             return isStill && box && { x: box.x + box.width / 2, y: box.y + box.height / 2 }
         }""", label)
         for kind in ["mousePressed", "mouseReleased"]:
             self.call("Input.dispatchMouseEvent", type=kind, button="left", clickCount=1, **middle)
+
+    def drag(self, start, end):
+        """Drags the picture as far as from one place to another, though the first may be out of view."""
+        back = (2 * end[0] - start[0], 2 * end[1] - start[1])
+        for kind, (x, y) in [("mousePressed", end), ("mouseMoved", back), ("mouseReleased", back)]:
+            self.call("Input.dispatchMouseEvent", type=kind, button="left", x=x, y=y)
+
+    def wait_until_still(self):
+        self.wait_for("""async () => {
+            await new Promise(requestAnimationFrame)
+            return document.getAnimations().every(one => one.playState != "running")
+        }""")
 
     def show_as(self, media, scheme="light"):
         features = [{"name": "prefers-color-scheme", "value": scheme}]
@@ -130,6 +145,19 @@ class Browser:
                   width=1280, height=1100, deviceScaleFactor=PIXEL_RATIO, mobile=False)
         self.call("Page.navigate", url=f"{self.site}/?design={design}")
         self.wait_for("size => document.querySelector('#sheet-size')?.textContent == size", size)
+
+    def open_preset(self, preset, percent, window):
+        """It's on a screen with the coarsest pixels, where a gap is hardest to show."""
+        self.show_as("screen")
+        self.call("Emulation.setDeviceMetricsOverride",
+                  width=window[0], height=window[1], deviceScaleFactor=1, mobile=False)
+        self.call("Storage.clearDataForOrigin", origin=self.site, storageTypes="local_storage")
+        self.call("Page.navigate", url=self.site)
+        self.click(f"^{preset}$")
+        self.run("() => document.querySelector('[aria-label=Size]').select()")
+        self.call("Input.insertText", text=str(percent))
+        self.run("() => document.activeElement.blur()")
+        self.wait_for("percent => localStorage.design?.includes(`size${percent}`)", percent)
 
     def print_on(self, paper, choice):
         self.show_as("screen")
@@ -147,15 +175,15 @@ class Browser:
     def colors_along(self, lines):
         """For each point of each line, the colors within a pixel or so of it in the window."""
         picture = self.call("Page.captureScreenshot")["data"]
-        return self.run("""async (picture, lines, ratio) => {
+        return self.run("""async (picture, lines) => {
             const bytes = Uint8Array.from(atob(picture), c => c.charCodeAt(0))
             const image = await createImageBitmap(new Blob([bytes]))
             const canvas = new OffscreenCanvas(image.width, image.height)
             const context = canvas.getContext("2d", { willReadFrequently: true })
             context.drawImage(image, 0, 0)
             return lines.map(line => line.map(spots => spots.map(([x, y]) =>
-              [...context.getImageData(x * ratio, y * ratio, 1, 1).data.slice(0, 3)])))
-        }""", picture, lines, PIXEL_RATIO)
+              [...context.getImageData(x * devicePixelRatio, y * devicePixelRatio, 1, 1).data.slice(0, 3)])))
+        }""", picture, lines)
 
 
 def ink_of(colors):
@@ -310,7 +338,53 @@ def check_paper(browser, paper, pages):
         assert box["right"] / PIXELS_PER_MM <= PAPER_MM[paper][0] - 20
 
 
+def meeting_points(browser, percent):
+    """The places on the screen's sheet where four creases end, and each has room for a full gap."""
+    data = browser.run("""() => [...document.querySelectorAll("#pattern .ridge, #pattern .valley")]
+        .map(path => path.getAttribute("d")).join("")""")
+    lines = [[tuple(map(float, end.split(","))) for end in line.split()] for line in data.split("M")[1:]]
+    ends = collections.Counter(end for line in lines if math.dist(*line) * percent / 100 >= 6 for end in line)
+    return [end for end, count in ends.items() if count == 4]
+
+
+def check_gaps_on_screen(browser, preset, percent, window):
+    """At the furthest zoom, meeting points have ink with gaps off, and none with them on."""
+    def to_window(places):
+        browser.wait_until_still()
+        scale, left, top = browser.run("""() => {
+            const { a, e, f } = document.querySelector("#pattern").getScreenCTM()
+            return [a, e, f]
+        }""")
+        return [(left + x * scale, top + y * scale) for x, y in places]
+
+    browser.open_preset(preset, percent, window)
+    points = meeting_points(browser, percent)
+    browser.run("() => document.querySelector('.sheet-panel .well').scrollIntoView()")
+    while browser.run("() => document.querySelector('[aria-label=\"Zoom in\"]').ariaDisabled != 'true'"):
+        browser.click("^Zoom in$")
+
+    # The legend covers the top of the frame, and the buttons its bottom.
+    [frame], [key] = browser.boxes(".sheet-panel .well"), browser.boxes(".sheet-key")
+    middle = (frame["left"] + frame["width"] / 2, frame["top"] + frame["height"] / 2)
+    browser.drag(min(to_window(points), key=lambda spot: math.dist(spot, middle)), middle)
+    spots = [(x, y) for x, y in to_window(points)
+             if frame["left"] + 12 < x < frame["right"] - 12 and key["bottom"] + 2 < y < frame["bottom"] - 50]
+
+    where = f"On the {preset} at {percent}% in a window of {window}"
+    assert spots, f"{where}, no meeting point is in view"
+    [colors] = browser.colors_along([[[spot] for spot in spots]])
+    assert all(ink_of(near) in ("red", "blue") for near in colors), f"{where}, creases meet in {colors}"
+    browser.click("^Gaps at meeting points$")
+    browser.wait_until_still()
+    [colors] = browser.colors_along([[[spot] for spot in spots]])
+    assert all(near == [PAPER_COLOR] for near in colors), f"{where}, gaps are {colors}"
+    browser.click("^Gaps at meeting points$")
+
+
 def check(browser):
+    check_gaps_on_screen(browser, "Vault", 400, (1400, 900))
+    check_gaps_on_screen(browser, "Lampshade", 400, (390, 800))
+
     browser.visit(DESIGN, "208 × 420 mm")
     check_screen(browser, "light")
     check_screen(browser, "dark")
