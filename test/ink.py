@@ -4,7 +4,6 @@
 A page test can read a line's attributes, but not what the style sheets make of them.
 """
 import base64
-import collections
 import contextlib
 import fcntl
 import functools
@@ -36,8 +35,6 @@ LINES = [
 
 # Its sheet is 306 by 840 mm, so it takes several pages of any paper, with long captions.
 LARGE_DESIGN = "2_14_300_rectangle_gold_lying_unlit_0-0_0-180_240-180_240-0_0-0"
-
-PAPER_COLOR = [255, 253, 248]
 
 PIXELS_PER_MM = 96 / 25.4
 PIXEL_RATIO = 3
@@ -145,19 +142,6 @@ class Browser:
                   width=1280, height=1100, deviceScaleFactor=PIXEL_RATIO, mobile=False)
         self.call("Page.navigate", url=f"{self.site}/?design={design}")
         self.wait_for("size => document.querySelector('#sheet-size')?.textContent == size", size)
-
-    def open_preset(self, preset, percent, window):
-        """It's on a screen with the coarsest pixels, where a gap is hardest to show."""
-        self.show_as("screen")
-        self.call("Emulation.setDeviceMetricsOverride",
-                  width=window[0], height=window[1], deviceScaleFactor=1, mobile=False)
-        self.call("Storage.clearDataForOrigin", origin=self.site, storageTypes="local_storage")
-        self.call("Page.navigate", url=self.site)
-        self.click(f"^{preset}$")
-        self.run("() => document.querySelector('[aria-label=Size]').select()")
-        self.call("Input.insertText", text=str(percent))
-        self.run("() => document.activeElement.blur()")
-        self.wait_for("percent => localStorage.design?.includes(`size${percent}`)", percent)
 
     def print_on(self, paper, choice):
         self.show_as("screen")
@@ -338,53 +322,7 @@ def check_paper(browser, paper, pages):
         assert box["right"] / PIXELS_PER_MM <= PAPER_MM[paper][0] - 20
 
 
-def meeting_points(browser, percent):
-    """The places on the screen's sheet where four creases end, and each has room for a full gap."""
-    data = browser.run("""() => [...document.querySelectorAll("#pattern .ridge, #pattern .valley")]
-        .map(path => path.getAttribute("d")).join("")""")
-    lines = [[tuple(map(float, end.split(","))) for end in line.split()] for line in data.split("M")[1:]]
-    ends = collections.Counter(end for line in lines if math.dist(*line) * percent / 100 >= 6 for end in line)
-    return [end for end, count in ends.items() if count == 4]
-
-
-def check_gaps_on_screen(browser, preset, percent, window):
-    """At the furthest zoom, meeting points have ink with gaps off, and none with them on."""
-    def to_window(places):
-        browser.wait_until_still()
-        scale, left, top = browser.run("""() => {
-            const { a, e, f } = document.querySelector("#pattern").getScreenCTM()
-            return [a, e, f]
-        }""")
-        return [(left + x * scale, top + y * scale) for x, y in places]
-
-    browser.open_preset(preset, percent, window)
-    points = meeting_points(browser, percent)
-    browser.run("() => document.querySelector('.sheet-panel .well').scrollIntoView()")
-    while browser.run("() => document.querySelector('[aria-label=\"Zoom in\"]').ariaDisabled != 'true'"):
-        browser.click("^Zoom in$")
-
-    # The legend covers the top of the frame, and the buttons its bottom.
-    [frame], [key] = browser.boxes(".sheet-panel .well"), browser.boxes(".sheet-key")
-    middle = (frame["left"] + frame["width"] / 2, frame["top"] + frame["height"] / 2)
-    browser.drag(min(to_window(points), key=lambda spot: math.dist(spot, middle)), middle)
-    spots = [(x, y) for x, y in to_window(points)
-             if frame["left"] + 12 < x < frame["right"] - 12 and key["bottom"] + 2 < y < frame["bottom"] - 50]
-
-    where = f"On the {preset} at {percent}% in a window of {window}"
-    assert spots, f"{where}, no meeting point is in view"
-    [colors] = browser.colors_along([[[spot] for spot in spots]])
-    assert all(ink_of(near) in ("red", "blue") for near in colors), f"{where}, creases meet in {colors}"
-    browser.click("^Gaps at meeting points$")
-    browser.wait_until_still()
-    [colors] = browser.colors_along([[[spot] for spot in spots]])
-    assert all(near == [PAPER_COLOR] for near in colors), f"{where}, gaps are {colors}"
-    browser.click("^Gaps at meeting points$")
-
-
 def check(browser):
-    check_gaps_on_screen(browser, "Vault", 400, (1400, 900))
-    check_gaps_on_screen(browser, "Lampshade", 400, (390, 800))
-
     browser.visit(DESIGN, "208 × 420 mm")
     check_screen(browser, "light")
     check_screen(browser, "dark")
@@ -422,7 +360,7 @@ def give_up(*_):
     raise TimeoutError("the checks took over five minutes")
 
 
-def main():
+def main(check):
     signal.signal(signal.SIGALRM, give_up)
     signal.alarm(300)
     files = functools.partial(QuietFiles, directory=os.environ["SITE"])
@@ -434,4 +372,5 @@ def main():
             check(browser)
 
 
-main()
+if __name__ == "__main__":
+    main(check)
