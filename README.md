@@ -36,6 +36,7 @@ A design has a Size, a whole percentage from 25 to 400, which is saved, linked, 
 Four scores on one spot can wear through the paper. With this switch on, each crease stops 2 mm short of a meeting point that's inside the cut edge, measured along the crease. It starts off. Like your paper, it's remembered by the browser and shared by its tabs, and isn't part of a design.
 
 - A gap is 2 mm of real paper: at your size on the screen and in the SVG, and at the printed size on paper.
+- On the screen you may have to zoom in to see them. The sheet zooms to 8 times, or further if it's over 1,360 mm long or wide at your size, and its creases get no thicker than 2 pixels. So at the furthest zoom a full gap is bare, however large the sheet, in windows from 390 pixels wide. Only another line that passes within 2 mm of the meeting point can hide it, and no preset has one.
 - An end that's on the cut edge stays there, and a crease that runs on to the next page has no gap there.
 - On a crease under 6 mm, each gap is a third of its length instead, whether it has one gap or two. That's its length as cut, in real paper. So at least a third of every crease is left.
 - Gaps only take ink away. They don't change the cut edge, the counts of folds, the form, the depth, the warnings, the sheet's size, or the pages and their map.
@@ -88,7 +89,7 @@ The proofs hold for every design, and the names in brackets say where to find th
 | Every crease is in the pattern. | There's one crease wherever two facets share a side, and none elsewhere (`creases_of`). Before any gaps, an uncut sheet has each from end to end (`Pattern.new`). | Where a leaf's edge cuts a crease, and that a crease is kept if both its ends are cut away. |
 | Ridges and valleys are marked differently, and the sheet prints. | Nothing. | The colors and dashes, the 50 mm bar, and that each page comes out on one sheet of your paper. |
 | Gaps only take ink away. | Every crease, its kind, the cut edge and the sheet's size are kept. Gaps are only at meeting points inside the cut edge (`Pattern.with_gaps`), and what's left of a crease lies on that crease (`stays_on_its_line`) and is at least a third of it (`leaves_a_third`). | That a very short crease still shows. That's tested on the Vault, but at a leaf's edge one can be too short to draw, even without gaps. |
-| A gap is 2 mm of real paper, or a third of its crease if that's less. | A line ends 2 mm from its meeting point, to within 0.001 mm, if it's at least 6 mm long on the paper (`gap_is_2_mm`). A shorter one ends a third of its length from it (`short_gap_is_a_third`). | The switch, and that a printed gap is bare. On the screen, a large sheet's lines can be thick enough to hide their gaps, which is a bug in REVIEWS.md. |
+| A gap is 2 mm of real paper, or a third of its crease if that's less. | A line ends 2 mm from its meeting point, to within 0.001 mm, if it's at least 6 mm long on the paper (`gap_is_2_mm`). A shorter one ends a third of its length from it (`short_gap_is_a_third`). | The switch, and that a gap is bare in print and on the screen. |
 | Paper of the stated size is large enough. | Each figure is the fewest whole millimeters that hold the measured length at your size (`Length.mm_to_hold`). | |
 | Size and paper never change the shape. | A design has the same sheet at every size (`size_keeps_the_sheet`). Scaling multiplies every length alike, and turning is a quarter turn clockwise. Both keep every crease and its kind (`Pattern.at_size`, `Pattern.turned`). | That a pattern at 100% is unchanged. |
 | A typed figure gives the largest size that's no larger. | The size is the largest from 25 to 400 whose rounded figure is within your limit, and the limit is refused only if there's none (`Length.largest_size`, `Length.steps_at`). | Reading what you type, and that it applies to the design that was showing. |
@@ -108,10 +109,11 @@ The 2 mm between zigzags and the model's tolerances are at 100%, and grow or shr
 
 Measuring a profile and choosing its depth are proved never to panic, but placing the creases and making the model aren't. Some proofs rely on limits, such as that the side view stays within 7 m of the origin, and those that aren't proved are checked as the page runs. Three of those about gaps assume a sheet under 10 m. The longest is under 6 m, but that isn't proved.
 
-Two checks cover what you see:
+Three checks cover what you see:
 
 - **A plain model** (site/src/plain.tests) shares no code with the page. For generated designs and those at the limits, the depth, every crease and every facet that the page draws have to match it. That covers the uncut, finished form from one camera. The gaps, the folded size, the distances in the warnings, and whether ends that lie on one line have to cross are compared with it too.
-- **test/ink.py** reads the built page's pixels for one design, on a light and a dark screen and with the print styles. That covers one page, turned pages and pages at 150%, and a gap in print at two sizes, but no gap on the screen. It also counts and measures the sheets in a PDF, on each paper. Nothing has been sent to a real printer.
+- **test/ink.py** reads the built page's pixels for one design, on a light and a dark screen and with the print styles. That covers one page, turned pages and pages at 150%, and a gap in print at two sizes. It also counts and measures the sheets in a PDF, on each paper. Nothing has been sent to a real printer.
+- **test/gaps_on_screen.py** zooms all the way in, and reads the pixels at the meeting points in view. That covers each preset at 400% in three windows and at 172% in one, and a very long and a very wide sheet.
 
 The warning that paper runs into itself, the order in which facets are painted, the controls and saving are only tested. The shading was mostly judged by eye.
 

@@ -68,7 +68,9 @@ pub fn enter(tab: BrowserTab, field: Str, text: Str) {
 
 // The place on a slider's track that stands for an amount. Its thumb is 16 pixels wide.
 pub fn track_at(tab: BrowserTab, slider: Str, amount: Int) -> (F64, F64) {
-  ends = ["min", "max"].map(name => (tab.attribute(slider, name) else "").to_float() else panic("it has no {name}"))
+  ends = ["min", "max"].map(
+    name => (tab.attribute(slider, name) else "").to_float() else panic("it has no {name}")
+  )
   box = tab.bounding_box(slider)
   (8.0 + (box.width - 16.0) * (F64(amount) - ends[0]) / (ends[1] - ends[0]), box.height / 2.0)
 }

@@ -1,9 +1,9 @@
 /* The padding keeps a long sheet clear of the legend, the switch and the zoom buttons. */
 #pattern { width: 100%; height: 100%; padding-block: 3.5rem 1.75rem }
-#pattern path { fill: none; vector-effect: non-scaling-stroke; stroke-width: 1.2 }
-#pattern .paper { fill: #fffdf8; stroke: #4a443c; stroke-width: 1 }
+#pattern path { fill: none; vector-effect: non-scaling-stroke; stroke-width: calc(1.2 * var(--pen)) }
+#pattern .paper { fill: #fffdf8; stroke: #4a443c; stroke-width: var(--pen) }
 #pattern .ridge { stroke: var(--ridge); stroke-linecap: round }
-#pattern .valley { stroke: var(--valley); stroke-dasharray: 4 2.5 }
+#pattern .valley { stroke: var(--valley); stroke-dasharray: calc(4 * var(--pen)) calc(2.5 * var(--pen)) }
 
 .sheet-key {
   position: absolute;
@@ -24,5 +24,5 @@
 #sheet-size { position: absolute; inset: auto auto 0.75rem 0.6rem; padding: 0.1rem 0.4rem; border-radius: 6px; background: var(--well) }
 
 #pattern .tight { fill: #f2b13450 }
-#pattern .selected { stroke: #ff9e7099; stroke-width: 6; stroke-linejoin: round }
+#pattern .selected { stroke: #ff9e7099; stroke-width: calc(6 * var(--pen)); stroke-linejoin: round }
 .bend-numbers { fill: var(--muted-foreground); text-anchor: middle; dominant-baseline: central }

@@ -1,13 +1,23 @@
 // The flat sheet with its creases.
 import browser
 import icons { Icon }
-import extra/zoomable { Zoomable }
+import extra/zoomable { Zoom, Zoomable }
 import ./design { Design }
 import ./outline { Outline }
 import ./paths
 import ./printing { PrintButton }
+import ./size { scale_of }
 import ./studio
 import ./svg_file { svg_of }
+
+// A sheet can be enlarged this much, or more if that's what it takes to show its gaps.
+const usual_zoom = 8.0
+
+// With no more real paper than this in the smallest frame, a gap is nearly 3 pixels long.
+const closest_view_mm = 170.0
+
+// Zooming thickens the lines until a crease is 2 pixels wide. Any more, and it would hide its gaps.
+const most_thickening = 2.0 / 1.2
 
 fn save_svg() {
   size = studio.current.size
@@ -15,8 +25,19 @@ fn save_svg() {
 }
 
 pub view SheetPanel() {
+  var zoom = Zoom()
+
   live pattern = studio.scores_for(studio.current.size)
-  live margin = max(@pattern.width, @pattern.length) * 0.06
+  live long_side = max(@pattern.width, @pattern.length)
+  live margin = @long_side * 0.06
+  live most_zoom = max(usual_zoom, @long_side * scale_of(studio.current.size) / closest_view_mm)
+
+  // A small sheet would be lost at the zoom that a large one needed.
+  task keep_zoom_in_range {
+    restart on @most_zoom
+
+    if @zoom.scale > @most_zoom { @zoom = Zoom(scale: @most_zoom, x: @zoom.x, y: @zoom.y) }
+  }
 
   <section class="panel sheet-panel" aria-labelledby="sheet-title">
     <header>
@@ -35,11 +56,12 @@ pub view SheetPanel() {
       </div>
     </header>
     <div class="well">
-      <Zoomable label="The sheet" fills>
+      <Zoomable label="The sheet" zoom={edit @zoom} most={@most_zoom} fills>
         <svg
           id="pattern"
           role="img"
           aria-label="The crease pattern"
+          style.--pen="{min(most_thickening / @zoom.scale, 1.0)}px"
           viewBox="{-@margin} {-@margin} {@pattern.width + 2.0 * @margin} {@pattern.length + 2.0 * @margin}"
         >
           <path class="paper" d={paths.closed(@pattern.edge)}/>

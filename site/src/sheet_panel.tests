@@ -85,3 +85,17 @@ test "the sheet's size is rounded up, but a length that's exactly whole stays as
   enter(tab, "Size", size)
   expect tab.texts(css("#sheet-size")) == [expected]
 }
+
+test "a large sheet zooms in further than 8 times, and the next sheet doesn't stay there" {
+  tab = open_tab("/")
+  tab.set_reduced_motion(true)
+  whole = tab.bounding_box(css("#pattern")).width
+  tab.click("Lampshade")
+  enter(tab, "Size", "400")
+  for _ in 0..4 { tab.click("Zoom in") }
+
+  // Its sheet is 2,109 mm long, and the closest view is of 170.
+  expect (tab.bounding_box(css("#pattern")).width / whole).is_near(12.41, 0.01)
+  tab.click("Vault")
+  expect (tab.bounding_box(css("#pattern")).width / whole).is_near(8.0, 0.01)
+}
