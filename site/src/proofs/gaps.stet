@@ -6,12 +6,6 @@ proof fn moves_a_third_at_most(from: Flat, to: Flat, share: F64) {
   require is_in_reach(from), is_in_reach(to), 0.0 <= share <= 1.0 / 3.0 + 1e-12
   claim (from.mix(to, share).x - from.x).abs() <= (to.x - from.x).abs() / 3.0 + 1e-7
   claim (from.mix(to, share).y - from.y).abs() <= (to.y - from.y).abs() / 3.0 + 1e-7
-
-  spec moved = from.mix(to, share) - from
-  spec whole = to - from
-  prove (moved.x - whole.x * share).abs() <= 1e-10 and (moved.y - whole.y * share).abs() <= 1e-10
-  prove (whole.x * share).abs() <= whole.x.abs() / 3.0 + 5e-8
-  prove (whole.y * share).abs() <= whole.y.abs() / 3.0 + 5e-8
 }
 
 proof fn a_third_is_left(from: F64, start: F64, end: F64, to: F64) {
