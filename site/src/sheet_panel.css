@@ -3,7 +3,7 @@
 #pattern path { fill: none; vector-effect: non-scaling-stroke; stroke-width: calc(1.2 * var(--pen)) }
 #pattern .paper { fill: #fffdf8; stroke: #4a443c; stroke-width: var(--pen) }
 #pattern .ridge { stroke: var(--ridge); stroke-linecap: round }
-#pattern .valley { stroke: var(--valley); stroke-dasharray: calc(4 * var(--pen)) calc(2.5 * var(--pen)) }
+#pattern .valley { stroke: var(--valley); stroke-dasharray: calc(4 * var(--dash)) calc(2.5 * var(--dash)) }
 
 .sheet-key {
   position: absolute;

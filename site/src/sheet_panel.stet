@@ -19,6 +19,12 @@ const closest_view_mm = 170.0
 // Zooming thickens the lines until a crease is 2 pixels wide. Any more, and it would hide its gaps.
 const most_thickening = 2.0 / 1.2
 
+// Past this zoom the dashes grow with the sheet, since any more of them would be slow to draw.
+const finest_dash_zoom = 16.0
+
+// What stands for one pixel of a line, before it's enlarged this much.
+fn pen_at(zoom: F64) -> F64 { min(most_thickening / zoom, 1.0) }
+
 fn save_svg() {
   size = studio.current.size
   Files.download(File([svg_of(studio.scores_for(size).at_size(size)).text()], "pleats.svg"))
@@ -61,7 +67,8 @@ pub view SheetPanel() {
           id="pattern"
           role="img"
           aria-label="The crease pattern"
-          style.--pen="{min(most_thickening / @zoom.scale, 1.0)}px"
+          style.--pen="{pen_at(@zoom.scale)}px"
+          style.--dash="{pen_at(min(@zoom.scale, finest_dash_zoom))}px"
           viewBox="{-@margin} {-@margin} {@pattern.width + 2.0 * @margin} {@pattern.length + 2.0 * @margin}"
         >
           <path class="paper" d={paths.closed(@pattern.edge)}/>
