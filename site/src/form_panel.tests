@@ -76,6 +76,18 @@ test "a drag turns the form, until it's let go" {
   expect dragged != before and facets_on(tab) == dragged
 }
 
+test "a level view has no shadow, and a preset brings back its own view without a step for Undo" {
+  tab = open_tab("/")
+  (facets, shadow) = (facets_on(tab), path_at(tab, ".shadow"))
+  turn_with(tab, "up", 1)
+  expect not path_at(tab, ".shadow").is_empty()
+  turn_with(tab, "up", 1)
+  expect path_at(tab, ".shadow").is_empty()
+  tab.click("Vault")
+  expect facets_on(tab) == facets and path_at(tab, ".shadow") == shadow and not shadow.is_empty()
+  expect tab.is_disabled("Undo")
+}
+
 test "stood on end, the form is as tall as its spread" {
   tab = small_vault()
   tab.click("Stand on end")

@@ -46,6 +46,14 @@ test "the Vault's pages follow her paper, which is remembered and isn't part of 
   expect tab.is_checked("Tabloid") and tab.copied() == link
 }
 
+test "two tabs share her paper, and another browser doesn't" {
+  (one, other, friend) = (open_tab("/"), open_tab("/"), open_tab("/", browser: "friend"))
+  for tab in [one, other, friend] { tab.click("Print…") }
+  one.click("A3")
+  expect other.is_checked("A3") and friend.is_checked("A4")
+  expect choices_on(other) == ["On one page, at 91%", "At your size, 100%, on 2 pages"]
+}
+
 test "she can choose her paper when what's saved is damaged, and there's no room to save" {
   tab = open_tab("/")
   tab.store(:local, "paper", "\"papyrus\"")
@@ -103,6 +111,20 @@ test "over a hundred pages are counted but not allowed, even if she chose them o
   tab.set_printing(true)
   [caption] = tab.texts(css("figcaption")) else panic("one page should be printed")
   expect caption.starts_with("245 × 36 mm, at 15%.")
+}
+
+test "her choice of several pages comes back when it's allowed again, until she reloads" {
+  tab = open_tab("/?design=20_40_300_rectangle_gold_lying_unlit_size400_0-0_240-0")
+  tab.click("Print…")
+  tab.click("A3")
+  tab.click("At your size, 400%, on 72 pages, turned")
+  tab.click("A4")
+  expect tab.is_checked("On one page, at 15%, turned")
+  tab.click("A3")
+  expect tab.is_checked("At your size, 400%, on 72 pages, turned")
+  tab.reload()
+  tab.click("Print…")
+  expect tab.is_checked("A3") and tab.is_checked("On one page, at 22%, turned")
 }
 
 test "the map has the pages that will be printed, over the sheet as it's turned" {

@@ -57,6 +57,20 @@ test "the keys move, add and remove points" {
   expect profile_on(tab).size == 7 and tab.is_focused("Bend 5")
 }
 
+test "an arrow with Alt, Ctrl or Meta moves nothing, and Backspace removes a point" {
+  tab = open_tab("/")
+  tab.focus("Bend 3")
+  for held in ["alt", "ctrl", "meta"] {
+    tab.press("{held}+up")
+    expect profile_on(tab) == vault and tab.is_disabled("Undo")
+  }
+
+  tab.press(each("backspace", "delete"))
+  expect profile_on(tab) == vault[..3] + vault[4..]
+  expect tab.texts(css("#sheet-size")) == ["295 × 329 mm"]
+  expect tab.texts(css("#board-hint")) == ["Bend 3 is at (172, 128) mm, and turns 51°."]
+}
+
 test "points can be removed until only the ends are left" {
   tab = open_tab("/")
   tab.focus("Bend 1")

@@ -146,6 +146,16 @@ test "each figure can be typed, and it's the rounded figure that counts" {
   expect figures_on(tab) == expected
 }
 
+test "Tab enters a typed figure, as Enter does" {
+  tab = open_tab("/")
+  tab.type("Folded spread", "300")
+  tab.press("tab")
+  expect tab.value("Size") == "136" and tab.value("Folded spread") == "299"
+  expect tab.texts(css("#sheet-size")) == ["401 × 455 mm"]
+  points = "20-30_32-84_68-128_120-146_172-128_208-84_220-30"
+  expect tab.stored(:local, "design") == "\"7_14_220_rectangle_coral_lying_unlit_size136_{points}\""
+}
+
 fn click_track(tab: BrowserTab, slider: Str, amount: Int) {
   (x, y) = track_at(tab, slider, amount)
   tab.point_at(slider, x, y)
