@@ -2,6 +2,7 @@
 import icons { Icon }
 import extra/gestures
 import ./camera { Camera }
+import ./derived
 import ./design { Design }
 import ./display { Display, Paper }
 import ./form { Form }
@@ -22,7 +23,7 @@ live display = studio.current.display
 // The bends turn fastest as the sheet leaves the table, so that part is slowed down.
 live progress = (@percent_folded / 100.0).pow(1.5)
 
-live model = Model(Form(studio.sheet, @progress), studio.current.outline, @display.is_standing)
+live model = Model(Form(derived.sheet, @progress), studio.current.outline, @display.is_standing)
 
 live scene = Scene(@model, @camera, @display)
 

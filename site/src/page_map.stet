@@ -1,13 +1,13 @@
 // A small picture of the pages, laid over the sheet.
+import ./derived
 import ./paging { Layout, border_mm }
 import ./paths
-import ./studio
 
 pub view PageMap(layout: Layout) {
   live paper = layout.paper
   live right = (layout.tiles.map(tile => tile.left(@paper)).max() else 0) + @paper.across
   live bottom = (layout.tiles.map(tile => tile.top(@paper)).max() else 0) + @paper.down
-  live drawn = layout.drawn(studio.pattern)
+  live drawn = layout.drawn(derived.pattern)
 
   <svg
     id="page-map"

@@ -1,5 +1,6 @@
 // The sliders for the pleats, and a note on whether their zigzags have room.
 import icons { Icon }
+import ./derived
 import ./design { Design, max_depth_mm }
 import ./sheet { max_pleats, max_width_mm, min_width_mm }
 import ./size { Length, tenths_text }
@@ -30,14 +31,14 @@ pub view PleatsPanel() {
     />
     <Slider
       label="Spread"
-      reading="{Length(F64(@design.width_mm)).mm_at(@design.size)} mm"
+      reading="{derived.folded.spread.mm_at(@design.size)} mm"
       low={min_width_mm}
       high={max_width_mm}
       amount={@design.width_mm}
       on.slide={studio.preview(Design { ..studio.current, width_mm: value })}
     />
     // Unless the pleats are held, this note says that the zigzags stay clear.
-    if studio.close_pair is none or not studio.tightest_spans.is_empty() { <DepthNote/> }
+    if derived.close_pair is none or not derived.tightest_spans.is_empty() { <DepthNote/> }
     <Warnings percent={@design.size}/>
   </section>
 }
@@ -70,20 +71,20 @@ view Slider(label: Str, reading: Str, low: Int, high: Int, amount: Int, on.slide
 }
 
 view DepthNote() {
-  live room = fit_depth(studio.sheet.spans, max_depth_tenths)
+  live room = fit_depth(derived.sheet.spans, max_depth_tenths)
 
   <p
     id="depth-note"
     class="note"
-    class.limited={not studio.tightest_spans.is_empty()}
+    class.limited={not derived.tightest_spans.is_empty()}
     role="status"
   >
-    if studio.tightest_spans.first() is some(span) {
+    if derived.tightest_spans.first() is some(span) {
       <Icon name={icons.triangle_alert}/>
       <span>
-        <strong>"The pleats are held to {depth_text(studio.sheet.depth)}."</strong>
-        " Any deeper, and {collision(studio.sheet.spans, span)}."
-        " {remedy(studio.sheet.spans, span)}"
+        <strong>"The pleats are held to {depth_text(derived.sheet.depth)}."</strong>
+        " Any deeper, and {collision(derived.sheet.spans, span)}."
+        " {remedy(derived.sheet.spans, span)}"
       </span>
     } else {
       <Icon name={icons.check}/>

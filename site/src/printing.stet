@@ -2,6 +2,7 @@
 import icons { Icon }
 import storage
 import widgets/dialog
+import ./derived
 import ./folded { Folded }
 import ./page_map { PageMap }
 import ./paging { Layout, PaperSize, max_pages }
@@ -17,7 +18,7 @@ live paper = PaperSize.from_name(@saved_paper.value) else PaperSize.a4
 live size = studio.current.size
 
 // What the printer will get.
-pub live layout = paging.to_print(studio.pattern, @paper, @size, @wants_several)
+pub live layout = paging.to_print(derived.pattern, @paper, @size, @wants_several)
 
 // An open dialog would be printed in place of the page.
 action print() {
@@ -77,15 +78,15 @@ view Papers() {
 }
 
 view Sizes() {
-  live one_page = paging.on_one_page(studio.pattern, @paper, @size)
-  live several_pages = paging.on_several_pages(studio.pattern, @paper, @size)
+  live one_page = paging.on_one_page(derived.pattern, @paper, @size)
+  live several_pages = paging.on_several_pages(derived.pattern, @paper, @size)
   live is_too_many = @several_pages.tiles.size > max_pages
 
   if @one_page.percent == @size {
     <p id="fit-note">"The sheet fits one page at {@size}%{turn_of(@one_page)}."</p>
   } else {
     <fieldset id="choices">
-      <legend>"The sheet is {studio.pattern.size_text(@size)}. Print it:"</legend>
+      <legend>"The sheet is {derived.pattern.size_text(@size)}. Print it:"</legend>
       <label>
         <input
           type="radio"
@@ -118,7 +119,7 @@ fn turn_of(layout: Layout) -> Str {
 }
 
 view FoldedSize() {
-  Folded { width, height, spread } = studio.folded
+  Folded { width, height, spread } = derived.folded
   percent = @layout.percent
 
   <p id="printed-size">
@@ -129,7 +130,7 @@ view FoldedSize() {
 
 view Steps() {
   // The form only has its profile when the pleats are gathered this far.
-  live spread_mm = studio.folded.spread.mm_at(@layout.percent)
+  live spread_mm = derived.folded.spread.mm_at(@layout.percent)
 
   <ol class="steps">
     if @layout.tiles.size > 1 {

@@ -1,12 +1,13 @@
 // The pages that the printer gets. They're hidden on the screen, and are all that shows on paper.
+import ./derived
 import ./paging { Layout, Tile, border_mm }
 import ./paths
-import ./studio
+import ./scoring
 import ./targets { Target, target_radius_mm, targets_on }
 
 pub view Printout(layout: Layout) {
   live paper = layout.paper
-  live drawn = layout.drawn(studio.scores_for(layout.percent))
+  live drawn = layout.drawn(scoring.scores_for(layout.percent))
 
   <div class="printout paper-{@paper.name}">
     <svg class="definitions" aria-hidden="true">
@@ -61,8 +62,8 @@ view TargetMark(target: Target) {
 
 fn caption(layout: Layout, tile: Tile) -> Text {
   percent = layout.percent
-  size = "{studio.pattern.size_text(percent)}, at {percent}%."
-    + " Gather to {studio.folded.spread.mm_at(percent)} mm across."
+  size = "{derived.pattern.size_text(percent)}, at {percent}%."
+    + " Gather to {derived.folded.spread.mm_at(percent)} mm across."
 
   if layout.tiles.size == 1 { return size }
   "{size} Row {tile.row + 1}, column {tile.column + 1}."

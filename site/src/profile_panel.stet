@@ -2,6 +2,7 @@
 import icons { Icon }
 import vectors { Vec2, vec2 }
 import ./board { Handle, margin_mm, picture_height, picture_width }
+import ./derived
 import ./form { Form }
 import ./paths
 import ./polygon
@@ -55,12 +56,12 @@ view Board(profile: Profile) {
     on.mousedown={event.prevent_default()}
   >
     <path class="grid" d={grid()}/>
-    <path class="pleats" d={pleats_from_the_side(studio.finished_form)}/>
-    for span in studio.tightest_spans {
+    <path class="pleats" d={pleats_from_the_side(derived.finished_form)}/>
+    for span in derived.tightest_spans {
       <path class="tight" d={paths.open(@places[span..span + 2])}/>
     }
     <path class="line" d={paths.open(@places)}/>
-    if studio.clash is some(place) {
+    if derived.clash is some(place) {
       <circle class="clash" cx={flipped(place).x} cy={flipped(place).y} r="10"/>
     }
     for span in board.open_spans { <Plus profile={profile} span={span}/> }

@@ -2,10 +2,12 @@
 import browser
 import icons { Icon }
 import extra/zoomable { Zoom, Zoomable }
+import ./derived
 import ./design { Design }
 import ./outline { Outline }
 import ./paths
 import ./printing { PrintButton }
+import ./scoring
 import ./size { scale_of }
 import ./studio
 import ./svg_file { svg_of }
@@ -27,13 +29,13 @@ fn pen_at(zoom: F64) -> F64 { min(most_thickening / zoom, 1.0) }
 
 fn save_svg() {
   size = studio.current.size
-  Files.download(File([svg_of(studio.scores_for(size).at_size(size)).text()], "pleats.svg"))
+  Files.download(File([svg_of(scoring.scores_for(size).at_size(size)).text()], "pleats.svg"))
 }
 
 pub view SheetPanel() {
   var zoom = Zoom()
 
-  live pattern = studio.scores_for(studio.current.size)
+  live pattern = scoring.scores_for(studio.current.size)
   live long_side = max(@pattern.width, @pattern.length)
   live margin = @long_side * 0.06
   live most_zoom = max(usual_zoom, @long_side * scale_of(studio.current.size) / closest_view_mm)
@@ -76,8 +78,8 @@ pub view SheetPanel() {
           <path class="ridge" d={@pattern.path(:ridge)}/>
           <path class="valley" d={@pattern.path(:valley)}/>
           <g class="bend-numbers" font-size={@margin * 0.5}>
-            for row in 1..studio.sheet.spans.size {
-              <text x={-@margin / 2.0} y={paths.number(studio.sheet.row_mm(row))}>"{row}"</text>
+            for row in 1..derived.sheet.spans.size {
+              <text x={-@margin / 2.0} y={paths.number(derived.sheet.row_mm(row))}>"{row}"</text>
             }
           </g>
         </svg>
@@ -92,8 +94,8 @@ pub view SheetPanel() {
           <input
             type="checkbox"
             role="switch"
-            checked={studio.has_gaps}
-            on.change={studio.set_gaps(checked)}
+            checked={scoring.has_gaps}
+            on.change={scoring.set_gaps(checked)}
           />
           "Gaps at meeting points"
         </label>
@@ -110,11 +112,11 @@ pub view SheetPanel() {
 
 // Shows on the sheet what's picked out on the board: the selected bend, and any span that's tight.
 view Highlights() {
-  live sheet = studio.sheet
+  live sheet = derived.sheet
 
-  <clipPath id="sheet-edge"><path d={paths.closed(studio.pattern.edge)}/></clipPath>
+  <clipPath id="sheet-edge"><path d={paths.closed(derived.pattern.edge)}/></clipPath>
   <g clip-path="url(#sheet-edge)">
-    for span in studio.tightest_spans {
+    for span in derived.tightest_spans {
       <path class="tight" d={paths.closed(@sheet.row(span) + @sheet.row(span + 1).reversed())}/>
     }
     if studio.selected is some(row) and 0 < row < @sheet.spans.size {

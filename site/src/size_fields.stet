@@ -1,6 +1,7 @@
 // The fields that set the design's size, as a percentage or by how large it is when folded.
 import browser
 import widgets/toasts
+import ./derived
 import ./design { Design }
 import ./size { Length, SizePercent, max_size, min_size, read_size }
 import ./studio
@@ -28,9 +29,9 @@ fn type_figure(label: Str, length: Length, typed: Str) {
 pub view SizeFields() {
   <div class="size-fields">
     <Field label="Size" unit="%" amount={studio.current.size} on.type={type_size(value)}/>
-    <Figure label="Folded width" length={studio.folded.width}/>
-    <Figure label="Folded height" length={studio.folded.height}/>
-    <Figure label="Folded spread" length={studio.folded.spread}/>
+    <Figure label="Folded width" length={derived.folded.width}/>
+    <Figure label="Folded height" length={derived.folded.height}/>
+    <Figure label="Folded spread" length={derived.folded.spread}/>
   </div>
 }
 

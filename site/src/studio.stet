@@ -1,28 +1,18 @@
-// The design that's being worked on, and what follows from it.
+// The design that's being worked on.
 import router
 import storage
 import extra/undo { History }
 import widgets/toasts
-import ./clash { find_clash }
-import ./closeness { find_close_pair }
 import ./design { Design }
 import ./earlier
-import ./folded { Folded }
-import ./form { Form }
 import ./link
-import ./pattern { Pattern }
 import ./presets { Preset, is_preset }
 import ./recipe
-import ./size { Percent }
 
 live saved = storage.slot("design", "")
 
 // It's kept as plain lines, since one flaw in JSON would make all of them unreadable.
 live listed = storage.slot<Text>("earlier", "", from_text: read_plainly, to_text: write_plainly)
-
-// This is the browser's setting, and no part of a design.
-live saved_gaps = storage.slot("gaps", false)
-pub live has_gaps = @saved_gaps.value
 
 pub var current = saved_design()
 
@@ -41,21 +31,6 @@ pub var history = History<Design>.new()
 pub var selected: Int? = none
 
 pub live earlier_designs = earlier.read(@listed.value).designs
-
-pub live sheet = @current.sheet()
-pub live pattern = Pattern(@sheet, @current.outline)
-pub live finished_form = Form(@sheet, 1.0)
-pub live folded = Folded(@sheet)
-pub live clash = find_clash(@finished_form, @current.outline)
-pub live close_pair = find_close_pair(@sheet, @current.size)
-pub live tightest_spans = @current.tightest_spans()
-
-// The lines that she scores, at 100%, for drawing at this size.
-pub fn scores_for(percent: Percent) -> Pattern {
-  if @has_gaps { @pattern.with_gaps(@sheet, percent) } else { @pattern }
-}
-
-pub fn set_gaps(has_gaps: Bool) { @saved_gaps.set(has_gaps) }
 
 fn read_plainly(text: Str) -> Text? { text }
 

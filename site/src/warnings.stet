@@ -1,6 +1,7 @@
 // What would waste her paper. These show under the sliders, and again before she prints.
 import icons { Icon }
 import ./closeness { find_close_pair }
+import ./derived
 import ./seam { find_mismatch }
 import ./size { Percent, tenths_text }
 import ./studio
@@ -9,7 +10,7 @@ import ./studio
 pub view Warnings(percent: Percent, id_prefix: Literal = "") {
   live size: Text = if percent == 100 { "full size" } else { "{percent}%" }
 
-  if find_close_pair(studio.sheet, percent) is some(pair) {
+  if find_close_pair(derived.sheet, percent) is some(pair) {
     <p id="{id_prefix}close-note" class="note limited" role="status">
       <Icon name={icons.triangle_alert}/>
       <span>
@@ -20,7 +21,7 @@ pub view Warnings(percent: Percent, id_prefix: Literal = "") {
       </span>
     </p>
   }
-  if find_mismatch(studio.sheet, studio.current.outline, percent) is some(tenths) {
+  if find_mismatch(derived.sheet, studio.current.outline, percent) is some(tenths) {
     <p id="{id_prefix}seam-note" class="note limited" role="status">
       <Icon name={icons.triangle_alert}/>
       <span>
@@ -30,7 +31,7 @@ pub view Warnings(percent: Percent, id_prefix: Literal = "") {
       </span>
     </p>
   }
-  if studio.clash is not none {
+  if derived.clash is not none {
     <p id="{id_prefix}clash-note" class="note clashing" role="status">
       <Icon name={icons.circle_x}/>
       <span>
