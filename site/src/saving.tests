@@ -11,13 +11,15 @@ fn recipe_for(pleats: Int) -> Text { "{pleats}_14_220_rectangle_coral_lying_unli
 
 fn number_in(text: Str) -> Int { text.to_int() else panic("{text} isn't a number") }
 
-fn shown(tab: BrowserTab) -> Int { number_in(tab.value("Number")) }
+fn pleats_on(tab: BrowserTab) -> Int { number_in(tab.value("Number")) }
 
-fn saved(tab: BrowserTab) -> Int {
+fn saved_pleats(tab: BrowserTab) -> Int {
   number_in((tab.stored(:local, "design") else panic("nothing is saved"))[1..].cut('_').0)
 }
 
-fn listed(tab: BrowserTab) -> List<Int> { earlier_on(tab).map(text => number_in(text.cut(' ').0)) }
+fn listed_pleats(tab: BrowserTab) -> List<Int> {
+  earlier_on(tab).map(text => number_in(text.cut(' ').0))
+}
 
 // There are so few that designs often come round again, and the list never fills.
 type Pleats = Int where 4 <= it <= 7
@@ -28,7 +30,9 @@ fn take_step(tab: BrowserTab, step: Step) {
   match step {
     :set(pleats) => tab.type("Number", "{pleats}")
     :click_preset => tab.click("Plain")
-    :pick(n) => if listed(tab).size > 0 { pick_earlier(tab, Int(n) % listed(tab).size) }
+    :pick(n) => if listed_pleats(tab).size > 0 {
+      pick_earlier(tab, Int(n) % listed_pleats(tab).size)
+    }
     :open_link(pleats) => tab.visit("/?design={recipe_for(pleats)}")
     :undo => tab.press("ctrl+z")
     :redo => tab.press("ctrl+shift+z")
@@ -48,24 +52,24 @@ fn expect_listed_by_the_rules(steps: [(Bool, Step)]) {
   for (is_second, step) in steps {
     at = if is_second { 1 } else { 0 }
     tab = tabs[at]
-    (had, was_saved) = (shown(tab), saved(tab))
+    (had, was_saved) = (pleats_on(tab), saved_pleats(tab))
     take_step(tab, step)
 
     is_editing = step is :set(_) | :undo | :redo and had == was_saved and links[at] != had
-    if saved(tab) != was_saved and was_saved != preset and not is_editing {
+    if saved_pleats(tab) != was_saved and was_saved != preset and not is_editing {
       expected.retain(other => other != was_saved)
       expected.insert(0, was_saved)
     }
 
-    expect listed(tabs[0]) == expected and listed(tabs[1]) == expected
+    expect listed_pleats(tabs[0]) == expected and listed_pleats(tabs[1]) == expected
 
-    if step is :set(_) | :click_preset | :pick(_) and shown(tab) != had {
-      expect saved(tab) == shown(tab)
+    if step is :set(_) | :click_preset | :pick(_) and pleats_on(tab) != had {
+      expect saved_pleats(tab) == pleats_on(tab)
       links[at] = none
     }
 
     if step is :open_link(_) | :reload {
-      links[at] = if tab.address() == "/" { none } else { shown(tab) }
+      links[at] = if tab.address() == "/" { none } else { pleats_on(tab) }
     }
   }
 }
@@ -115,19 +119,19 @@ test "the newest ten are kept, and one that's replaced again moves to the head" 
   }
 
   tab.click("Plain")
-  expect listed(tab) == [18, 17, 16, 15, 14, 13, 12, 11, 10, 9]
+  expect listed_pleats(tab) == [18, 17, 16, 15, 14, 13, 12, 11, 10, 9]
   pick_earlier(tab, 6)
-  expect shown(tab) == 12 and listed(tab) == [18, 17, 16, 15, 14, 13, 12, 11, 10, 9]
+  expect pleats_on(tab) == 12 and listed_pleats(tab) == [18, 17, 16, 15, 14, 13, 12, 11, 10, 9]
   tab.click("Plain")
-  expect listed(tab) == [12, 18, 17, 16, 15, 14, 13, 11, 10, 9]
+  expect listed_pleats(tab) == [12, 18, 17, 16, 15, 14, 13, 11, 10, 9]
 }
 
 test "the last of ten opens, though the design that it replaces pushes it off the list" {
   tab = tab_with_full_list()
   tab.type("Number", "3")
   tab.press_in("9 pleats Coral", "enter")
-  expect shown(tab) == 9 and saved(tab) == 9
-  expect listed(tab) == [3, 18, 17, 16, 15, 14, 13, 12, 11, 10]
+  expect pleats_on(tab) == 9 and saved_pleats(tab) == 9
+  expect listed_pleats(tab) == [3, 18, 17, 16, 15, 14, 13, 12, 11, 10]
   expect tab.is_focused(css("#earlier"))
 }
 
@@ -144,7 +148,7 @@ test "a tab that hasn't heard from another still keeps that tab's design and ent
 
   tab.click("Moss paper")
   tab.reload()
-  expect listed(tab) == [3, 2]
+  expect listed_pleats(tab) == [3, 2]
 }
 
 test "a damaged entry is skipped, and the rest still show and are kept" {
@@ -152,10 +156,10 @@ test "a damaged entry is skipped, and the rest still show and are kept" {
   whole = tab.stored(:local, "earlier") else panic("nothing is listed")
   tab.store(:local, "earlier", whole.replace("17_14_", "1\"]\{_").replace("10_14_", "10_99_"))
   tab.reload()
-  expect listed(tab) == [18, 16, 15, 14, 13, 12, 11, 9]
+  expect listed_pleats(tab) == [18, 16, 15, 14, 13, 12, 11, 9]
   tab.type("Number", "3")
   tab.click("Plain")
-  expect listed(tab) == [3, 18, 16, 15, 14, 13, 12, 11, 9]
+  expect listed_pleats(tab) == [3, 18, 16, 15, 14, 13, 12, 11, 9]
 }
 
 test "with room to save a design but not to list the last, the last stays saved" {
@@ -167,9 +171,10 @@ test "with room to save a design but not to list the last, the last stays saved"
   used = "design".size + (tab.stored(:local, "design") else "").size
   tab.store(:local, "filler", "x".repeat(5 * 1024 * 1024 - used - 220))
   tab.click("Plain")
-  expect saved(tab) == 11 and tab.is_visible("Your changes couldn't be saved on this device.")
+  expect saved_pleats(tab) == 11
+    and tab.is_visible("Your changes couldn't be saved on this device.")
   tab.store(:local, "filler", none)
   tab.type("Number", "3")
   tab.reload()
-  expect shown(tab) == 3 and listed(tab) == [11]
+  expect pleats_on(tab) == 3 and listed_pleats(tab) == [11]
 }

@@ -1,127 +1,99 @@
-// The design that's being worked on.
-import router
-import storage
+// The design that's being worked on, and the steps by which she changes it.
 import extra/undo { History }
-import widgets/toasts
+import ./address
 import ./design { Design }
-import ./earlier
-import ./link
-import ./presets { Preset, is_preset }
-import ./recipe
+import ./saving
 
-live saved = storage.slot("design", "")
+// The design that's on show, which follows any gesture that's under way.
+pub var current = saving.starting_design()
 
-// It's kept as plain lines, since one flaw in JSON would make all of them unreadable.
-live listed = storage.slot<Text>("earlier", "", from_text: read_plainly, to_text: write_plainly)
-
-pub var current = saved_design()
-
-// The design as it was before the gesture that's under way, if there is one.
-var settled = saved_design()
-
-// Until she has changed something here, Undo and Redo only go between a link and her saved design.
-var has_changed = false
-
-// The design of the link that opened this tab, until she has changed something.
-var from_link: Design? = none
+// The design as the last step left it.
+var settled = saving.starting_design()
 
 pub var history = History<Design>.new()
+
+// The design of the link that opened this tab, until she changes something. Till then she's only
+// looking and nothing is saved, so that a link doesn't cost her her own design.
+var unchanged_link: Design? = none
 
 // The point of the profile that's picked out, in the editor and on the sheet.
 pub var selected: Int? = none
 
-pub live earlier_designs = earlier.read(@listed.value).designs
-
-fn read_plainly(text: Str) -> Text? { text }
-
-fn write_plainly(text: Text) -> Text { text }
-
-fn saved_design() -> Design { recipe.read(@saved.value) else Preset.vault.design() }
-
-// A design from a link isn't saved until it's changed, so looking at one doesn't cost her her own.
+// A link is a step away from her own design, so that Undo goes back to that.
 task open_link {
-  text = router.query("design") else return
-  shared = link.read(text) else return toasts.show(
-    "That link is damaged, so its design can't be shown.",
-    kind: :error,
-    duration: 0s,
-  )
-
-  @history.change(edit @settled, design => design = copy shared)
-  @from_link = shared
-  @current = shared
-}
-
-// `edited` is the design that this tab has just changed, unless it has opened another.
-fn save(edited: Design?) {
-  if @has_changed and make_way(edited) { @saved.set(recipe.write(@settled)) }
-
-  // The link would bring its own design back at the next reload.
-  if router.query("design") is not none { router.replace("/") }
-}
-
-// Lists the saved design, unless it's the one that she's editing. Returns false if that couldn't be
-// stored, since saving over it would then lose it.
-fn make_way(edited: Design?) -> Bool {
-  // A tab that has been asleep may not have heard of another's save.
-  @saved.read_again()
-  replaced = recipe.read(@saved.value) else return true
-  if replaced == edited or replaced == @settled or is_preset(replaced) { return true }
-
-  @listed.change(text => {
-    var list = earlier.read(text)
-    list.add(replaced)
-    text = earlier.write(list)
-  })
-
-  not @listed.has_failed
+  linked = address.read_link() else return
+  @history.change(edit @settled, design => design = copy linked)
+  @unchanged_link = linked
+  @current = linked
 }
 
 // Shows a design in the middle of a gesture, which ends with `commit` or `cancel`.
 pub fn preview(take design: Design) { @current = design }
 
-// Makes the whole gesture one step for Undo.
+// Saves the whole gesture, and makes it one step for Undo.
 pub fn commit() {
-  settle(if @settled == @from_link { none } else { @settled })
-}
-
-fn settle(take edited: Design?) {
   if @current == @settled { return }
-  @history.record(@settled)
-  @settled = @current
-  @has_changed = true
-  @from_link = none
-  save(edited)
+
+  // What she makes of a link is a new design, even if the link is to the one that's saved.
+  if @settled == @unchanged_link {
+    saving.save_another(@current)
+  } else {
+    saving.save_edit(@settled, @current)
+  }
+
+  record_step()
 }
 
-pub fn cancel() {
-  @current = @settled
-
-  // The point with this number keeps the focus, so it stays picked out for as long as there is one.
-  if @selected is some(index) and index >= @current.profile.points.size { @selected = none }
-}
+pub fn cancel() { show_settled() }
 
 pub fn change(take design: Design) {
   preview(design)
   commit()
 }
 
+// Puts a preset or an earlier design in place of this one.
 pub fn open(take design: Design) {
-  preview(design)
-  settle(none)
+  @current = design
   @selected = none
+  if @current == @settled { return }
+  saving.save_another(@current)
+  record_step()
 }
 
-pub fn undo() {
-  commit()
-  if @history.undo(edit @settled) { save(@current) }
-  cancel()
+fn record_step() {
+  @history.record(@settled)
+  @settled = @current
+  @unchanged_link = none
+  address.drop_link()
 }
 
-pub fn redo() {
+pub fn undo() { retrace(:back) }
+
+pub fn redo() { retrace(:forward) }
+
+type Way = back | forward
+
+fn retrace(way: Way) {
+  // A slide that's still under way counts as the latest step.
   commit()
-  if @history.redo(edit @settled) { save(@current) }
-  cancel()
+
+  before = @settled
+  has_moved = match way {
+    :back => @history.undo(edit @settled)
+    :forward => @history.redo(edit @settled)
+  }
+
+  if not has_moved { return }
+  if @unchanged_link is none { saving.save_edit(before, @settled) }
+  address.drop_link()
+  show_settled()
+}
+
+fn show_settled() {
+  @current = @settled
+
+  // The point with this number keeps the focus, so it stays picked out for as long as there is one.
+  if @selected is some(index) and index >= @current.profile.points.size { @selected = none }
 }
 
 pub fn select(index: Int?) { @selected = index }

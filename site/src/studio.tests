@@ -1,5 +1,6 @@
 import test_tabs { css, open_tab }
 import ./reading { earlier_on, pick_earlier, profile_on, vault }
+import ./presets { Preset }
 
 with test_tabs
 

@@ -1,18 +1,17 @@
 // The buttons along the top of the page.
-import browser { window }
 import icons { Icon }
-import router
 import vectors { vec2 }
 import widgets/shortcuts { Command }
 import widgets/toasts
+import ./address
 import ./board
 import ./design { Design }
 import ./form_panel
-import ./link
 import ./paths
 import ./presets { Preset }
 import ./profile { Profile, board_height, board_width }
 import ./recipe
+import ./saving
 import ./shading
 import ./studio
 
@@ -35,11 +34,10 @@ pub fn run(action: Action) {
 action copy_link() {
   skip if running
 
-  here = window.location
-  if await Clipboard.write("{here.origin}{here.pathname}?design={link.write(studio.current)}") {
+  if await Clipboard.write(address.link_to(studio.current)) {
     toasts.show("A link to this design is copied.", kind: :success)
   } else {
-    router.replace("/?design={link.write(studio.current)}")
+    address.show_link(studio.current)
     toasts.show("This browser wouldn't copy the link, so it's in the address bar.")
   }
 }
@@ -96,15 +94,15 @@ fn reopen(design: Design) {
   open(design)
 
   // The design that it replaces can push the last of ten off the list, along with the focus.
-  if not studio.earlier_designs.has(design) { Window.focus("earlier") }
+  if not saving.earlier_designs.has(design) { Window.focus("earlier") }
 }
 
 pub view EarlierDesigns() {
-  if not studio.earlier_designs.is_empty() {
+  if not saving.earlier_designs.is_empty() {
     <section id="earlier" tabindex="-1" aria-labelledby="earlier-title">
       <h2 id="earlier-title">"Earlier designs"</h2>
       <ul>
-        for design in studio.earlier_designs key recipe.write(design) {
+        for design in saving.earlier_designs key recipe.write(design) {
           color = shading.sunlit(design.display.paper)
           <li>
             <button class="ghost" on.click={reopen(design)}>
