@@ -6,7 +6,7 @@ import ./polygon { Corner }
 import ./profile { Profile }
 import ./reading { earlier_on, extent, facets_on, path_at, profile_on }
 import ./samples { Sketch, extreme_profiles, profile_of }
-import ./sheet { Width }
+import ./sheet { SpreadMm }
 
 with test_tabs
 
@@ -112,7 +112,7 @@ fn fitted(shapes: [List<Corner>], diagonal: F64) -> List<List<Corner>> {
   shapes.map(shape => shape.map(corner => (corner - low) * scale))
 }
 
-fn expect_like_plain(profile: Profile, pleats: Int, asked: DepthMm, spread: Width) {
+fn expect_like_plain(profile: Profile, pleats: Int, asked: DepthMm, spread: SpreadMm) {
   pairs = profile.points.map(point => (point.x, point.y))
   points = pairs.map(((x, y)) => "{x}-{y}").join("_")
   tab = open_tab("/?design={pleats}_1_{spread}_rectangle_gold_lying_unlit_{points}")
@@ -149,7 +149,7 @@ test "the depth, the sheet and the form on the page are those of a plain model" 
   sketch: Sketch,
   pleats: FewPleats,
   asked: DepthMm,
-  spread: Width,
+  spread: SpreadMm,
 ) {
   set_time_limit(5m)
   expect_like_plain(sketch.profile(), pleats, asked, spread)

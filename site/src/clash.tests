@@ -7,7 +7,7 @@ import ./pose { Place }
 import ./presets { Preset }
 import ./profile { Profile }
 import ./samples { Sketch, points_of, profile_of }
-import ./sheet { Sheet, Width }
+import ./sheet { Sheet, SpreadMm }
 import ./spans { Depth }
 
 fn clash_of(pairs: [(Int, Int)], depth: Depth) -> Corner? {
@@ -134,20 +134,20 @@ test "any line is warned of just if its paper runs into itself" (
   sketch: Sketch,
   pleats: FewPleats,
   depth_mm: DepthMm,
-  width_mm: Width,
+  spread_mm: SpreadMm,
   outline: Outline,
 ) {
-  expect_warned_rightly(Design { profile: sketch.profile(), pleats, depth_mm, width_mm, outline })
+  expect_warned_rightly(Design { profile: sketch.profile(), pleats, depth_mm, spread_mm, outline })
 }
 
 test "a ring is warned of just if its paper runs into itself" (
   ring: Ring,
   pleats: FewPleats,
-  width_mm: Width,
+  spread_mm: SpreadMm,
   outline: Outline,
 ) {
   for depth_mm in [1, 5, 12, 40] {
-    expect_warned_rightly(Design { profile: ring.profile(), pleats, depth_mm, width_mm, outline })
+    expect_warned_rightly(Design { profile: ring.profile(), pleats, depth_mm, spread_mm, outline })
   }
 }
 
@@ -163,7 +163,7 @@ fn must_cross(design: Design, count: Int, margin_mm: F64) -> Bool {
     points: design.profile.points.map(point => vec2(F64(point.x), F64(point.y))),
     pleats: design.pleats,
     depth: sheet.depth_mm(),
-    spread: F64(design.width_mm),
+    spread: F64(design.spread_mm),
   }
 
   edge = polygon.wound(design.outline.edge(sheet))
@@ -218,7 +218,7 @@ test "ends that lie on one line are warned of just if neither can be laid over t
         drawn: List<(Int, Int)> = [(start, 0), (bend, 0)] + way + [(last_bend, 0), (end, 0)]
         pairs = drawn.map(((x, y)) => (x * run, 60 + x * rise + y * height))
         profile = Profile.through(points_of(pairs)) else continue
-        design = Design { profile, pleats, depth_mm, width_mm: 100, outline }
+        design = Design { profile, pleats, depth_mm, spread_mm: 100, outline }
 
         // Ends whose pleats don't nest may touch at one point, where their bends meet. No rule says
         // whether that's warned of.

@@ -2,7 +2,7 @@ import vectors { vec2 }
 import ./plain { Plain }
 import ./profile { Point, Profile }
 import ./samples { Sketch, extreme_profiles, profile_of }
-import ./sheet { PleatCount, Width }
+import ./sheet { PleatCount, SpreadMm }
 import ./spans { Depth }
 
 fn expect_like_plain(sheet: Sheet, percent: Percent) {
@@ -10,7 +10,7 @@ fn expect_like_plain(sheet: Sheet, percent: Percent) {
     points: sheet.profile.points.map(point => vec2(F64(point.x), F64(point.y))),
     pleats: sheet.pleats,
     depth: sheet.depth_mm(),
-    spread: F64(sheet.folded_width),
+    spread: F64(sheet.spread_mm),
   }
 
   // Half a hundredth is the figure's rounding, and the page rounds a zigzag's reach too.
@@ -42,21 +42,21 @@ test "each distance is that of a plain model, which measures across every strip"
   wave: Wave,
   pleats: PleatCount,
   depth: Depth,
-  width: Width,
+  spread: SpreadMm,
   percent: Percent,
 ) {
   for profile in [sketch.profile(), wave.profile()] {
     for size in [100, percent] {
-      expect_like_plain(Sheet(profile, pleats, depth, width), size)
+      expect_like_plain(Sheet(profile, pleats, depth, spread), size)
     }
   }
 }
 
 test "the distances are those of the plain model at the limits" {
   for profile in extreme_profiles() {
-    for (pleats, depth, width) in [(1, 1, 300), (1, 400, 300), (20, 1, 40), (20, 400, 40)] {
+    for (pleats, depth, spread) in [(1, 1, 300), (1, 400, 300), (20, 1, 40), (20, 400, 40)] {
       for size in [1, 100, 400] {
-        expect_like_plain(Sheet(profile, pleats, depth, width), size)
+        expect_like_plain(Sheet(profile, pleats, depth, spread), size)
       }
     }
   }
@@ -66,14 +66,14 @@ test "none of what the warning suggests brings zigzags closer" (
   wave: Wave,
   pleats: PleatCount,
   depth: Depth,
-  width: Width,
+  spread: SpreadMm,
 ) {
-  sheet = Sheet(wave.profile(), pleats, depth, width)
+  sheet = Sheet(wave.profile(), pleats, depth, spread)
   pair = find_close_pair(sheet, 100) else return
   for eased in [
-    Sheet(sheet.profile, max(pleats - 1, 1), depth, width),
-    Sheet(sheet.profile, pleats, max(sheet.depth - 10, 1), width),
-    Sheet(sheet.profile, pleats, depth, min(width + 10, 300)),
+    Sheet(sheet.profile, max(pleats - 1, 1), depth, spread),
+    Sheet(sheet.profile, pleats, max(sheet.depth - 10, 1), spread),
+    Sheet(sheet.profile, pleats, depth, min(spread + 10, 300)),
   ] {
     expect hundredths_after(eased, pair.first, 100) >= pair.hundredths
   }

@@ -3,7 +3,7 @@
 import ./display { Display }
 import ./outline { Outline }
 import ./profile { Profile }
-import ./sheet { PleatCount, Sheet, Width, is_crowded }
+import ./sheet { PleatCount, Sheet, SpreadMm, is_crowded }
 import ./size { SizePercent }
 import ./spans { max_depth_tenths }
 
@@ -16,7 +16,7 @@ pub data Design {
   pleats: PleatCount,
   // This is the depth that was asked for, which the pleats go back to whenever there's room.
   depth_mm: DepthMm,
-  width_mm: Width,
+  spread_mm: SpreadMm,
   outline: Outline = :rectangle,
   display: Display = Display {},
   // The lengths above are at 100%, and so is the sheet.
@@ -24,7 +24,7 @@ pub data Design {
 }
 
 pub fn Design.sheet(self) -> Sheet {
-  claim result.profile == @profile and result.pleats == @pleats and result.folded_width == @width_mm
+  claim result.profile == @profile and result.pleats == @pleats and result.spread_mm == @spread_mm
 
   // The pleats are as deep as she asked, unless a tenth of a millimeter more would crowd a zigzag.
   claim result.depth <= @depth_mm * 10
@@ -32,7 +32,7 @@ pub fn Design.sheet(self) -> Sheet {
     or any span in result.spans { is_crowded(span, result.depth + 1) }
   claim never panics
 
-  Sheet(@profile, @pleats, @depth_mm * 10, @width_mm)
+  Sheet(@profile, @pleats, @depth_mm * 10, @spread_mm)
 }
 
 // The spans whose zigzags keep the pleats from being as deep as was asked.

@@ -20,7 +20,7 @@ test "a preset isn't listed, but one in another color is" (preset: Preset) {
   var earlier = Earlier(), design = preset.design()
   earlier.add(design)
   expect earlier.designs.is_empty()
-  design.display.paper = if design.display.paper == :gold { :moss } else { :gold }
+  design.display.color = if design.display.color == :gold { :moss } else { :gold }
   earlier.add(design)
   expect earlier.designs == [design]
 }

@@ -18,7 +18,7 @@ pub fn Folded.new(sheet: Sheet) -> Folded {
   Folded {
     width: Length(high.x - low.x),
     height: Length(high.y - low.y),
-    spread: Length(F64(sheet.folded_width)),
+    spread: Length(F64(sheet.spread_mm)),
   }
 }
 

@@ -3,7 +3,7 @@ import ./form { Form }
 import ./plain { Plain }
 import ./reading { extent }
 import ./samples { Sketch, extreme_profiles }
-import ./sheet { PleatCount, Width }
+import ./sheet { PleatCount, SpreadMm }
 import ./spans { Depth }
 
 fn expect_like_plain(sheet: Sheet) {
@@ -11,7 +11,7 @@ fn expect_like_plain(sheet: Sheet) {
     points: sheet.profile.points.map(point => vec2(F64(point.x), F64(point.y))),
     pleats: sheet.pleats,
     depth: sheet.depth_mm(),
-    spread: F64(sheet.folded_width),
+    spread: F64(sheet.spread_mm),
   }
 
   Folded { width, height, spread } = Folded(sheet)
@@ -27,9 +27,9 @@ test "the folded size is that of a plain model, which measures every corner" (
   sketch: Sketch,
   pleats: PleatCount,
   depth: Depth,
-  width: Width,
+  spread: SpreadMm,
 ) {
-  expect_like_plain(Sheet(sketch.profile(), pleats, depth, width))
+  expect_like_plain(Sheet(sketch.profile(), pleats, depth, spread))
 }
 
 test "the folded size is that of the plain model at the limits" {

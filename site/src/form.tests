@@ -1,14 +1,14 @@
 import ./creases { creases_of }
 import ./profile { Profile }
 import ./samples { Sketch, extreme_profiles, profile_of }
-import ./sheet { PleatCount, Width }
+import ./sheet { PleatCount, SpreadMm }
 import ./spans { Depth }
 
 type Percent = Int where 0 <= it <= 100
-data Trial { sketch: Sketch, pleats: PleatCount, depth: Depth, width: Width }
+data Trial { sketch: Sketch, pleats: PleatCount, depth: Depth, spread: SpreadMm }
 
 fn Trial.form(self, percent: Percent) -> Form {
-  Form(Sheet(@sketch.profile(), @pleats, @depth, @width), F64(percent) / 100.0)
+  Form(Sheet(@sketch.profile(), @pleats, @depth, @spread), F64(percent) / 100.0)
 }
 
 // Where a node is, according to the facet that begins at `facet`.
@@ -83,8 +83,8 @@ test "the finished form passes through the profile, at any depth" (trial: Trial)
 
 test "profiles at the limits fold as they should, with pleats at theirs" {
   for profile in extreme_profiles() {
-    for (pleats, depth, width) in [(1, 1, 300), (1, 400, 300), (20, 1, 40), (20, 400, 40)] {
-      sheet = Sheet(profile, pleats, depth, width)
+    for (pleats, depth, spread) in [(1, 1, 300), (1, 400, 300), (20, 1, 40), (20, 400, 40)] {
+      sheet = Sheet(profile, pleats, depth, spread)
       expect_through(Form(sheet, 1.0), profile)
       for progress in [0.0, 0.001, 0.5, 1.0] {
         expect_joined(Form(sheet, progress))
@@ -94,11 +94,11 @@ test "profiles at the limits fold as they should, with pleats at theirs" {
   }
 }
 
-test "the finished form is as wide as was asked" (trial: Trial) {
+test "the finished form spreads as far as was asked" (trial: Trial) {
   form = trial.form(100)
   (first, last) = (Node { row: 0, line: 0 }, Node { row: 0, line: form.sheet.strips() - 1 })
   far_edge = place_by(form, last, Node { ..last, line: last.line + 1 })
-  expect (far_edge.z - place_by(form, first, first).z).is_near(F64(trial.width), 1e-6)
+  expect (far_edge.z - place_by(form, first, first).z).is_near(F64(trial.spread), 1e-6)
 }
 
 test "the unfolded sheet lies level" (trial: Trial) {

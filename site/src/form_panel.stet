@@ -4,7 +4,7 @@ import extra/gestures
 import ./camera { Camera }
 import ./derived
 import ./design { Design }
-import ./display { Display, Paper }
+import ./display { Display, PaperColor }
 import ./form { Form }
 import ./model { Model }
 import ./scene { Scene, Shape, picture_radius }
@@ -87,14 +87,14 @@ fn show_as(display: Display) { studio.change(Design { ..studio.current, display 
 
 view Swatches() {
   <div class="swatches" role="group" aria-label="Paper">
-    for paper in Paper.all {
-      color = shading.sunlit(paper)
+    for color in PaperColor.all {
+      rgb = shading.sunlit(color)
       <button
         class="plain"
-        aria-label="{paper.label} paper"
-        aria-pressed={@display.paper == paper}
-        style.background-color="rgb({color.x} {color.y} {color.z})"
-        on.click={show_as(Display { ..@display, paper })}
+        aria-label="{color.label} paper"
+        aria-pressed={@display.color == color}
+        style.background-color="rgb({rgb.x} {rgb.y} {rgb.z})"
+        on.click={show_as(Display { ..@display, color })}
       ></button>
     }
   </div>

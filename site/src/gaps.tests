@@ -6,7 +6,7 @@ import ./plain { with_gaps }
 import ./presets { Preset }
 import ./reading { pieces_of }
 import ./samples { Sketch, extreme_profiles }
-import ./sheet { Sheet, Width }
+import ./sheet { Sheet, SpreadMm }
 import ./spans { Depth }
 
 fn drawn_of(length: F64, gaps: Gaps, percent: Percent) -> Text {
@@ -51,11 +51,11 @@ test "the gaps are those of a plain model, however the sheet is cut and at any s
   sketch: Sketch,
   pleats: FewPleats,
   depth: Depth,
-  width: Width,
+  spread: SpreadMm,
   outline: Outline,
   percent: Percent,
 ) {
-  expect_like_plain(Sheet(sketch.profile(), pleats, depth, width), outline, percent)
+  expect_like_plain(Sheet(sketch.profile(), pleats, depth, spread), outline, percent)
 }
 
 test "the gaps are those of a plain model on the presets, and on profiles at the limits" {

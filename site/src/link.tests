@@ -2,24 +2,24 @@ import ./design { DepthMm }
 import ./display { Display }
 import ./outline { Outline }
 import ./samples { Sketch }
-import ./sheet { PleatCount, Width }
+import ./sheet { PleatCount, SpreadMm }
 import ./size { SizePercent }
 
 data Trial {
   sketch: Sketch,
-  sizes: (PleatCount, DepthMm, Width),
+  sizes: (PleatCount, DepthMm, SpreadMm),
   outline: Outline,
   display: Display,
   size: SizePercent?,
 }
 
 fn Trial.design(self) -> Design {
-  (pleats, depth_mm, width_mm) = @sizes
+  (pleats, depth_mm, spread_mm) = @sizes
   Design {
     profile: @sketch.profile(),
     pleats,
     depth_mm,
-    width_mm,
+    spread_mm,
     outline: @outline,
     display: @display,
     size: @size else 100,

@@ -1,7 +1,7 @@
 import ./outline { Outline }
 import ./presets { Preset }
 import ./samples { Sketch, extreme_profiles, profile_of }
-import ./sheet { PleatCount, Sheet, Width }
+import ./sheet { PleatCount, Sheet, SpreadMm }
 
 // Its strips are 12 mm deep and 16 across, so it's just 200 mm wide.
 fn sheet_200_by(length: Int) -> Pattern {
@@ -21,10 +21,10 @@ test "a small pattern isn't enlarged or turned, and a large one is shrunk by its
   expect one_page_of(sheet_200_by(200), :a4, 400) == (91, false)
 }
 
-data Trial { sketch: Sketch, pleats: PleatCount, width: Width, outline: Outline }
+data Trial { sketch: Sketch, pleats: PleatCount, spread: SpreadMm, outline: Outline }
 
 fn Trial.pattern(self) -> Pattern {
-  Pattern(Sheet(@sketch.profile(), @pleats, 100, @width), @outline)
+  Pattern(Sheet(@sketch.profile(), @pleats, 100, @spread), @outline)
 }
 
 test "every corner of the cut edge and each end of a crease is on a page, with room for its line" (

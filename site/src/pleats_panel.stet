@@ -2,7 +2,7 @@
 import icons { Icon }
 import ./derived
 import ./design { Design, max_depth_mm }
-import ./sheet { max_pleats, max_width_mm, min_width_mm }
+import ./sheet { max_pleats, max_spread_mm, min_spread_mm }
 import ./size { Length, tenths_text }
 import ./spans { Depth, Span, fit_depth, max_depth_tenths }
 import ./studio
@@ -32,10 +32,10 @@ pub view PleatsPanel() {
     <Slider
       label="Spread"
       reading="{derived.folded.spread.mm_at(@design.size)} mm"
-      low={min_width_mm}
-      high={max_width_mm}
-      amount={@design.width_mm}
-      on.slide={studio.preview(Design { ..studio.current, width_mm: value })}
+      low={min_spread_mm}
+      high={max_spread_mm}
+      amount={@design.spread_mm}
+      on.slide={studio.preview(Design { ..studio.current, spread_mm: value })}
     />
     // Unless the pleats are held, this note says that the zigzags stay clear.
     if derived.close_pair is none or not derived.tightest_spans.is_empty() { <DepthNote/> }

@@ -18,26 +18,26 @@ pub fn Preset.design(self) -> Design {
   profile = Profile.through(corners(self).map(((x, y)) => Point { x, y }))
     else panic("a preset can be folded")
 
-  vault = Design { profile, pleats: 7, depth_mm: 14, width_mm: 220 }
+  vault = Design { profile, pleats: 7, depth_mm: 14, spread_mm: 220 }
   match self {
     :vault | :plain => vault
     :leaf => Design {
       profile,
       pleats: 8,
       depth_mm: 7,
-      width_mm: 130,
+      spread_mm: 130,
       outline: :leaf,
-      display: Display { paper: :moss },
+      display: Display { color: :moss },
     }
     :lampshade => Design {
       profile,
       pleats: 6,
       depth_mm: 10,
-      width_mm: 190,
-      display: Display { paper: :ivory, is_standing: true, is_lit: true },
+      spread_mm: 190,
+      display: Display { color: :ivory, is_standing: true, is_lit: true },
     }
-    :shell => Design { ..vault, pleats: 4, width_mm: 110, display: Display { paper: :gold } }
-    :ripple => Design { ..vault, pleats: 6, display: Display { paper: :indigo } }
+    :shell => Design { ..vault, pleats: 4, spread_mm: 110, display: Display { color: :gold } }
+    :ripple => Design { ..vault, pleats: 6, display: Display { color: :indigo } }
   }
 }
 

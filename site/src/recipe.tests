@@ -2,13 +2,13 @@ import ./samples { Sketch, profile_of }
 
 test "a design reads back as it was written" (
   sketch: Sketch,
-  sizes: (PleatCount, DepthMm, Width),
+  sizes: (PleatCount, DepthMm, SpreadMm),
   outline: Outline,
   display: Display,
   size: SizePercent,
 ) {
-  (pleats, depth_mm, width_mm) = sizes
-  design = Design { profile: sketch.profile(), pleats, depth_mm, width_mm, outline, display, size }
+  (pleats, depth_mm, spread_mm) = sizes
+  design = Design { profile: sketch.profile(), pleats, depth_mm, spread_mm, outline, display, size }
   expect read(write(design)) == design
 }
 
@@ -17,9 +17,9 @@ test "links that people already have go on working" {
     profile: profile_of([(0, 5), (60, 70)]),
     pleats: 3,
     depth_mm: 9,
-    width_mm: 150,
+    spread_mm: 150,
     outline: :leaf,
-    display: Display { paper: :gold, is_standing: true },
+    display: Display { color: :gold, is_standing: true },
   }
 }
 

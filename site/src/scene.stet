@@ -6,15 +6,15 @@ import ./layers
 import ./model { Facet, Model }
 import ./paths
 import ./polygon { Corner }
-import ./shading { Color }
+import ./shading { Rgb }
 
 // The model is scaled to fit a circle of this radius, whichever way it's turned.
 pub const picture_radius = 200.0
 
 // The edge is drawn to hide the seams between facets, and it's a little darker to show the creases.
-pub data Shape { path: Text, fill: Color, edge: Color }
+pub data Shape { path: Text, fill: Rgb, edge: Rgb }
 
-fn Shape.new(corners: [Corner], color: Color) -> Shape {
+fn Shape.new(corners: [Corner], color: Rgb) -> Shape {
   edge = color * vec3(0.9, 0.87, 0.85)
   Shape {
     path: paths.closed(corners),

@@ -2,16 +2,16 @@ import ./form { Form }
 import ./plain { Plain }
 import ./profile { Profile }
 import ./samples { Sketch, profile_of }
-import ./sheet { PleatCount, Width }
+import ./sheet { PleatCount, SpreadMm }
 import ./spans { Depth }
 
-fn expect_like_plain(ring: Profile, pleats: PleatCount, depth: Depth, width: Width) {
-  sheet = Sheet(ring, pleats, depth, width)
+fn expect_like_plain(ring: Profile, pleats: PleatCount, depth: Depth, spread: SpreadMm) {
+  sheet = Sheet(ring, pleats, depth, spread)
   plain = Plain {
     points: ring.points.map(point => vec2(F64(point.x), F64(point.y))),
     pleats,
     depth: sheet.depth_mm(),
-    spread: F64(width),
+    spread: F64(spread),
   }
 
   tenths = F64(tenths_between_ends(sheet, 100))
@@ -32,11 +32,11 @@ test "the distance is that of a plain model, which measures every line" (
   sketch: Sketch,
   pleats: PleatCount,
   depth: Depth,
-  width: Width,
+  spread: SpreadMm,
 ) {
   line = sketch.profile()
   ring = line.with_inserted(line.points.size, line.points[0]) else return
-  expect_like_plain(ring, pleats, depth, width)
+  expect_like_plain(ring, pleats, depth, spread)
 }
 
 test "the longest rings are measured as the plain model does, and match if they should" {

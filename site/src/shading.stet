@@ -1,14 +1,14 @@
 // Works out the color of a facet.
 import vectors { Vec3, vec3 }
 import ./camera { Lens }
-import ./display { Display, Paper }
+import ./display { Display, PaperColor }
 import ./model { Facet }
 import ./pose { Place }
 
 // Red, green and blue, each from 0 to 255.
-pub type Color = Vec3<F64>
+pub type Rgb = Vec3<F64>
 
-pub table sunlit(paper: Paper) -> Color {
+pub table sunlit(color: PaperColor) -> Rgb {
   :coral  => vec3(255.0, 158.0, 112.0)
   :moss   => vec3(176.0, 208.0, 104.0)
   :indigo => vec3(140.0, 180.0, 232.0)
@@ -16,7 +16,7 @@ pub table sunlit(paper: Paper) -> Color {
   :ivory  => vec3(255.0, 252.0, 242.0)
 }
 
-table shaded(paper: Paper) -> Color {
+table shaded(color: PaperColor) -> Rgb {
   :coral  => vec3(122.0, 36.0, 30.0)
   :moss   => vec3(20.0, 66.0, 46.0)
   :indigo => vec3(22.0, 32.0, 88.0)
@@ -34,15 +34,15 @@ pub fn toward_sun(lens: Lens) -> Place {
 }
 
 // `radius` is the size of the model, whose middle is at the origin.
-pub fn color_of(facet: Facet, lens: Lens, radius: F64, display: Display) -> Color {
+pub fn color_of(facet: Facet, lens: Lens, radius: F64, display: Display) -> Rgb {
   shows_print = facet.normal.dot(lens.near) >= 0.0
   normal = if shows_print { facet.normal } else { -facet.normal }
-  paper = if shows_print { display.paper } else { Paper.ivory }
+  color = if shows_print { display.color } else { PaperColor.ivory }
   place = facet.middle() / radius
   if display.is_lit {
-    (shaded(paper) * night).mix(sunlit(paper) * bulb, lamplight(place, normal, lens))
+    (shaded(color) * night).mix(sunlit(color) * bulb, lamplight(place, normal, lens))
   } else {
-    shaded(paper).mix(sunlit(paper), daylight(place, normal, lens))
+    shaded(color).mix(sunlit(color), daylight(place, normal, lens))
   }
 }
 

@@ -10,13 +10,13 @@ import ./spans { Depth, Lean, Span, cotangent_of, fit_depth, nm_per_mm, spans_of
 part proofs/sheet
 
 pub const max_pleats = 20
-pub const min_width_mm = 40
-pub const max_width_mm = 300
+pub const min_spread_mm = 40
+pub const max_spread_mm = 300
 
 pub type PleatCount = Int where 1 <= it <= max_pleats
 
-// How wide the folded form is, across its pleats.
-pub type Width = Int where min_width_mm <= it <= max_width_mm
+// How far the folded form reaches across its pleats.
+pub type SpreadMm = Int where min_spread_mm <= it <= max_spread_mm
 
 // Where a row meets a line.
 pub data Node { row: Int, line: Int } where 0 <= row < max_points and 0 <= line <= 2 * max_pleats
@@ -29,7 +29,7 @@ pub type Sheet {
   pub readonly spans: List<Span>,
   pub readonly depth: Depth,
   pub readonly pleats: PleatCount,
-  pub readonly folded_width: Width,
+  pub readonly spread_mm: SpreadMm,
 }
   claim @spans == spans_of(@profile)
   claim every span in @spans { span.has_room(@depth) }
@@ -37,15 +37,20 @@ pub type Sheet {
   claim @spans[0].start == 0 and @spans[@spans.size - 1].end == 0
   claim every i in 1..@spans.size { @spans[i].start == @spans[i - 1].end }
 
-pub fn Sheet.new(profile: Profile, pleats: PleatCount, wanted: Depth, width: Width) -> Sheet {
+pub fn Sheet.new(
+  profile: Profile,
+  pleats: PleatCount,
+  wanted: Depth,
+  spread_mm: SpreadMm,
+) -> Sheet {
   // Only the depth gives way, and no more than it has to.
-  claim result.profile == profile and result.pleats == pleats and result.folded_width == width
+  claim result.profile == profile and result.pleats == pleats and result.spread_mm == spread_mm
   claim result.depth <= wanted
   claim result.depth == wanted or any span in result.spans { not span.has_room(result.depth + 1) }
   claim result.depth == wanted or any span in result.spans { is_crowded(span, result.depth + 1) }
 
   spans = spans_of(profile)
-  Sheet { profile, depth: fit_depth(spans, wanted), spans, pleats, folded_width: width }
+  Sheet { profile, depth: fit_depth(spans, wanted), spans, pleats, spread_mm }
 }
 
 pub fn Sheet.strips(self) -> Int { @pleats * 2 }
@@ -60,10 +65,11 @@ pub fn Sheet.depth_mm(self) -> F64 {
 pub fn Sheet.strip_mm(self) -> F64 {
   claim 0.9 <= result <= 160.0
 
-  share = F64(@folded_width) / F64(@strips())
+  share = F64(@spread_mm) / F64(@strips())
   (@depth_mm() * @depth_mm() + share * share).sqrt()
 }
 
+// How wide it is as it lies flat.
 pub fn Sheet.width_mm(self) -> F64 { @strip_mm() * F64(@strips()) }
 
 pub fn Sheet.length_mm(self) -> F64 { @row_mm(@spans.size) }

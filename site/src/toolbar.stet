@@ -103,7 +103,7 @@ pub view EarlierDesigns() {
       <h2 id="earlier-title">"Earlier designs"</h2>
       <ul>
         for design in saving.earlier_designs key recipe.write(design) {
-          color = shading.sunlit(design.display.paper)
+          color = shading.sunlit(design.display.color)
           <li>
             <button class="ghost" on.click={reopen(design)}>
               <span class="swatch" style.background-color="rgb({color.x} {color.y} {color.z})">
@@ -112,7 +112,7 @@ pub view EarlierDesigns() {
               <span>
                 "{design.pleats.with_noun("pleat", "pleats")} "
                 <small class="muted">
-                  {design.display.paper.label}
+                  {design.display.color.label}
                   if design.size != 100 { ", {design.size}%" }
                 </small>
               </span>
