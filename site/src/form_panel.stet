@@ -7,7 +7,7 @@ import ./design { Design }
 import ./display { Display, PaperColor }
 import ./form { Form }
 import ./model { Model }
-import ./scene { Scene, Shape, picture_radius }
+import ./scene { Scene, picture_radius }
 import ./shading
 import ./studio
 
@@ -88,12 +88,11 @@ fn show_as(display: Display) { studio.change(Design { ..studio.current, display 
 view Swatches() {
   <div class="swatches" role="group" aria-label="Paper">
     for color in PaperColor.all {
-      rgb = shading.sunlit(color)
       <button
         class="plain"
         aria-label="{color.label} paper"
         aria-pressed={@display.color == color}
-        style.background-color="rgb({rgb.x} {rgb.y} {rgb.z})"
+        style.background-color="{shading.swatch(color)}"
         on.click={show_as(Display { ..@display, color })}
       ></button>
     }
@@ -146,12 +145,7 @@ view Picture() {
     <path class="shadow" d={@scene.shadow}/>
     <g class="facets">
       for i, shape in @scene.shapes key i {
-        Shape { path, fill, edge } = shape
-        <path
-          d={path}
-          fill="rgb({fill.x} {fill.y} {fill.z})"
-          stroke="rgb({edge.x} {edge.y} {edge.z})"
-        />
+        <path d={shape.path} fill="{shape.fill}" stroke="{shape.edge}"/>
       }
     </g>
   </svg>

@@ -1,5 +1,6 @@
 // The pages that the printer gets. They're hidden on the screen, and are all that shows on paper.
 import ./derived
+import ./inks
 import ./paging { Layout, Tile, border_mm }
 import ./paths
 import ./scoring
@@ -15,12 +16,16 @@ pub view Printout(layout: Layout) {
         <g
           id="printed"
           fill="none"
-          stroke-width="0.3"
+          stroke-width={inks.line_width}
           transform="translate({border_mm} {border_mm})"
         >
-          <path stroke="black" d={paths.closed(@drawn.edge)}/>
-          <path stroke="#c23b22" d={@drawn.path(:ridge)}/>
-          <path stroke="#1f63ad" stroke-dasharray="1.6 1.1" d={@drawn.path(:valley)}/>
+          <path stroke={inks.cut} d={paths.closed(@drawn.edge)}/>
+          <path stroke={inks.ridge} d={@drawn.path(:ridge)}/>
+          <path
+            stroke={inks.valley}
+            stroke-dasharray={inks.valley_dashes}
+            d={@drawn.path(:valley)}
+          />
         </g>
       </defs>
     </svg>

@@ -1,4 +1,5 @@
 // The picture of a model: flat shapes to paint in order, with the model's middle at the origin.
+import colors { Color }
 import vectors { vec3 }
 import ./camera { Camera, Lens }
 import ./display { Display }
@@ -12,15 +13,11 @@ import ./shading { Rgb }
 pub const picture_radius = 200.0
 
 // The edge is drawn to hide the seams between facets, and it's a little darker to show the creases.
-pub data Shape { path: Text, fill: Rgb, edge: Rgb }
+pub data Shape { path: Text, fill: Color, edge: Color }
 
-fn Shape.new(corners: [Corner], color: Rgb) -> Shape {
-  edge = color * vec3(0.9, 0.87, 0.85)
-  Shape {
-    path: paths.closed(corners),
-    fill: color.map(x => x.round()),
-    edge: edge.map(x => x.round()),
-  }
+fn Shape.new(corners: [Corner], rgb: Rgb) -> Shape {
+  edge = rgb * vec3(0.9, 0.87, 0.85)
+  Shape { path: paths.closed(corners), fill: shading.rounded(rgb), edge: shading.rounded(edge) }
 }
 
 pub data Scene { shadow: Text, shapes: List<Shape> }

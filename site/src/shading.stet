@@ -1,14 +1,22 @@
 // Works out the color of a facet.
+import colors { Color }
 import vectors { Vec3, vec3 }
 import ./camera { Lens }
 import ./display { Display, PaperColor }
 import ./model { Facet }
 import ./pose { Place }
 
-// Red, green and blue, each from 0 to 255.
+// Red, green and blue, each from 0 to 255, and not yet rounded so that they can be mixed.
 pub type Rgb = Vec3<F64>
 
-pub table sunlit(color: PaperColor) -> Rgb {
+// The nearest color that the page can show.
+pub fn rounded(rgb: Rgb) -> Color { colors.rgb(byte_of(rgb.x), byte_of(rgb.y), byte_of(rgb.z)) }
+
+fn byte_of(channel: F64) -> u8 { u8(channel.round().to_int() else panic("a shade is finite")) }
+
+pub fn swatch(color: PaperColor) -> Color { rounded(sunlit(color)) }
+
+table sunlit(color: PaperColor) -> Rgb {
   :coral  => vec3(255.0, 158.0, 112.0)
   :moss   => vec3(176.0, 208.0, 104.0)
   :indigo => vec3(140.0, 180.0, 232.0)

@@ -103,10 +103,9 @@ pub view EarlierDesigns() {
       <h2 id="earlier-title">"Earlier designs"</h2>
       <ul>
         for design in saving.earlier_designs key recipe.write(design) {
-          color = shading.sunlit(design.display.color)
           <li>
             <button class="ghost" on.click={reopen(design)}>
-              <span class="swatch" style.background-color="rgb({color.x} {color.y} {color.z})">
+              <span class="swatch" style.background-color="{shading.swatch(design.display.color)}">
                 <Thumbnail profile={design.profile}/>
               </span>
               <span>
