@@ -38,7 +38,7 @@ pub live open_spans = List
 // Where a handle is on the board.
 pub fn place_of(profile: Profile, handle: Handle) -> Vec2<F64> {
   match handle {
-    :point(i) => vec2(F64(profile.points[i].x), F64(profile.points[i].y))
+    :point(i) => profile.points[i].vector()
     :middle(i) => place_of(profile, :point(i)).mix(place_of(profile, :point(i + 1)), 0.5)
   }
 }

@@ -103,8 +103,8 @@ fn meeting(one: Piece, other: Piece) -> Flat? {
   // crossing another.
   level = if are_level(corners) { corners.map(corner => corner.over) } else { where_level(corners) }
   shared = polygon.overlap(level, other.flats)
-  var low = try shared.first(), high = low
-  for flat in shared { (low, high) = (low.min(flat), high.max(flat)) }
+  if shared.is_empty() { return none }
+  (low, high) = polygon.bounds(shared)
   (low + high) / 2.0
 }
 

@@ -1,5 +1,6 @@
 // How large the finished form is, over its outside and before any cutting.
 import vectors { Vec2, vec2 }
+import ./polygon
 import ./sheet { Sheet }
 import ./size { Length }
 
@@ -8,13 +9,14 @@ pub data Folded { width: Length, height: Length, spread: Length }
 
 // This doesn't ask the Form, whose rounded turns add up along the profile, and could tip a figure.
 pub fn Folded.new(sheet: Sheet) -> Folded {
-  points = sheet.profile.points.map(point => vec2(F64(point.x), F64(point.y)))
-  var low = points[0], high = points[0]
+  points = sheet.profile.points.map(point => point.vector())
+  var corners = List<Vec2<F64>>()
   for i, point in points {
-    reach = tip_at(points, i).map(part => part.abs()) * sheet.depth_mm() / 2.0
-    (low, high) = (low.min(point - reach), high.max(point + reach))
+    reach = tip_at(points, i) * sheet.depth_mm() / 2.0
+    corners.extend([point - reach, point + reach])
   }
 
+  (low, high) = polygon.bounds(corners)
   Folded {
     width: Length(high.x - low.x),
     height: Length(high.y - low.y),

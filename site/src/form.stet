@@ -49,8 +49,7 @@ spec fn follows(leg: Leg, next: Leg, span: Span, progress: Progress) -> Bool {
 pub fn Form.new(take sheet: Sheet, progress: Progress) -> Form {
   claim result.sheet == sheet
 
-  first = sheet.profile.points[0]
-  start = vec2(F64(first.x), F64(first.y))
+  start = sheet.profile.points[0].vector()
   var legs: List<Leg> = [Leg { start, heading: Direction.at(first_heading(sheet, progress)) }]
   for row in 1..sheet.spans.size {
     // This is what joins the facets of one span to those of the next.
@@ -112,8 +111,8 @@ pub fn Form.side_view(self, line: Int) -> List<Vec2<F64>> {
 
 // The first span's angle. As the form opens it also settles, so that the flat sheet lies level.
 fn first_heading(sheet: Sheet, progress: Progress) -> F64 {
-  (first, second) = (sheet.profile.points[0], sheet.profile.points[1])
-  drawn = F64(second.y - first.y).atan2(F64(second.x - first.x))
+  first_span = sheet.profile.points[1].vector() - sheet.profile.points[0].vector()
+  drawn = first_span.y.atan2(first_span.x)
   finished = drawn + mean(sheet, turns_so_far(sheet, 1.0))
   level = (finished / half_turn).round() * half_turn
   level + (finished - level) * progress - mean(sheet, turns_so_far(sheet, progress))

@@ -19,6 +19,15 @@ pub fn middle(corners: [Corner]) -> Corner {
     / F64(corners.size)
 }
 
+// The least and greatest corners of the box around some points.
+pub fn bounds(points: [Corner]) -> (Corner, Corner) {
+  require not points.is_empty()
+
+  var low = points[0], high = points[0]
+  for point in points { (low, high) = (low.min(point), high.max(point)) }
+  (low, high)
+}
+
 // The same polygon, with its corners turning from x toward y.
 pub fn wound(corners: [Corner]) -> List<Corner> {
   if signed_area(corners) < 0.0 { corners.reversed() } else { corners }

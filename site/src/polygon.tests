@@ -17,6 +17,12 @@ test "squares that are apart, or only touch, share no area" {
   expect area(overlap(square(0.0, 0.0), square(4.0, 0.0))) == 0.0
 }
 
+test "the box around some points takes each of its sides from any of them" {
+  expect bounds([vec2(1.0, 5.0), vec2(-2.0, 3.0), vec2(4.0, 2.0), vec2(0.0, -1.0)])
+    == (vec2(-2.0, -1.0), vec2(4.0, 5.0))
+  expect bounds([vec2(1.0, 5.0)]) == (vec2(1.0, 5.0), vec2(1.0, 5.0))
+}
+
 test "a segment is cut at both ends, or left out" {
   window = square(0.0, 0.0)
   expect segment_within(vec2(-4.0, 0.0), vec2(12.0, 4.0), window)

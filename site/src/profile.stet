@@ -1,5 +1,6 @@
 // The bent line that the folder draws: a side view of the form, in whole millimeters, with y going
 // up.
+import vectors { Vec2, vec2 }
 
 pub const board_width = 240
 pub const board_height = 180
@@ -7,6 +8,8 @@ pub const max_points = 20
 pub const min_span_mm = 10
 
 pub data Point { x: Int, y: Int }
+
+pub fn Point.vector(self) -> Vec2<F64> { vec2(F64(@x), F64(@y)) }
 
 pub fn Point.is_on_board(self) -> Bool { 0 <= @x <= board_width and 0 <= @y <= board_height }
 

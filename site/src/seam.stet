@@ -1,5 +1,5 @@
 // Checks that a ring's two ends can be taped together.
-import vectors { Vec2, vec2 }
+import vectors { Vec2 }
 import ./outline { Outline }
 import ./profile { Point }
 import ./sheet { Sheet }
@@ -32,5 +32,5 @@ fn tenths_between_ends(sheet: Sheet, percent: Percent) -> Int {
 }
 
 fn heading(from: Point, to: Point) -> Vec2<F64> {
-  vec2(F64(to.x - from.x), F64(to.y - from.y)).normalize_or_zero()
+  (to.vector() - from.vector()).normalize_or_zero()
 }

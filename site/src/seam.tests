@@ -1,3 +1,4 @@
+import vectors { vec2 }
 import ./form { Form }
 import ./plain { Plain }
 import ./profile { Profile }

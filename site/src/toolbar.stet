@@ -125,6 +125,6 @@ pub view EarlierDesigns() {
 
 view Thumbnail(profile: Profile) {
   <svg viewBox="0 {-board_height} {board_width} {board_height}" aria-hidden="true">
-    <path d={paths.open(profile.points.map(point => vec2(F64(point.x), F64(-point.y))))}/>
+    <path d={paths.open(profile.points.map(point => point.vector() * vec2(1.0, -1.0)))}/>
   </svg>
 }
