@@ -22,11 +22,11 @@ pub fn find_clash(form: Form, outline: Outline) -> Corner? {
   (sheet, line) = (form.sheet, form.sheet.pleats)
   edge = outline.edge(sheet)
   pieces = List.filled_by(sheet.spans.size, row => facet_at(form, edge, row))
-  touching = touching_at_seam(form, edge, pieces)
+  ends = ends_of(form, edge, pieces)
   var clashes = List<(Flat, Pose)>()
   for i in 2..pieces.size {
     for j in 0..i - 1 {
-      if touching.has((j, i)) { continue }
+      if only_touch(ends, rank_of(j), rank_of(pieces.size - 1 - i)) { continue }
       flat = meeting(pieces[i], pieces[j]) else continue
       clashes.push((flat, pieces[j].pose))
     }
@@ -60,26 +60,49 @@ fn inner_part(sheet: Sheet, line: Int) -> List<Flat> {
   [low, vec2(high.x, low.y), high, vec2(low.x, high.y)]
 }
 
-// The sheet's ends may lie flat on each other, if one can be laid over the other. This returns the
-// rows of the facets that then only touch, in pairs. Their heights can't tell which end is on top,
-// since rounding decides those.
-fn touching_at_seam(form: Form, edge: [Flat], pieces: [Piece]) -> List<(Int, Int)> {
+// The sheet's first and last facets may lie flat on each other, if one can be laid over the other.
+// Their heights can't tell which is on top, since rounding decides those.
+type Ends =
+  // They aren't in one plane, or the facet before the last lies in it too.
+  | not_stacked
+  // The paper leaves their plane by one side and comes back from the other.
+  | on_opposite_sides
+  // It leaves and comes back on the same side, and one end can be laid outside the other.
+  | one_outside
+  // Each end runs past the other's bend, so each would have to lie outside the other.
+  | locked
+
+fn ends_of(form: Form, edge: [Flat], pieces: [Piece]) -> Ends {
   last = pieces.size - 1
-  if last < 2 { return [] }
+  if last < 2 { return :not_stacked }
   (start, after_start, before_end, end) = (pieces[0], pieces[1], pieces[last - 1], pieces[last])
-  if not end.is_level_with(start) or before_end.is_level_with(start) { return [] }
-
-  // Beyond each end's bend, the next facet leaves the plane that the two ends share.
-  at_bends: List<(Int, Int)> = [(0, last - 1), (1, last)]
-
-  // If the paper leaves by one side and comes back from the other, each end keeps to its own side.
+  if not end.is_level_with(start) or before_end.is_level_with(start) { return :not_stacked }
   if after_start.heads_left_of(start) == before_end.heads_left_of(start) {
-    return at_bends + [(0, last), (1, last - 1)]
+    return :on_opposite_sides
   }
 
-  // Otherwise an end that runs past the other's bend has to lie outside it, and they can't both.
   is_locked = end.covers(crease_at(form, edge, 1)) and start.covers(crease_at(form, edge, last))
-  if is_locked { at_bends } else { at_bends + [(0, last)] }
+  if is_locked { :locked } else { :one_outside }
+}
+
+// Where a facet comes, counting from one end of the sheet.
+type Rank = end | next | inner
+
+table rank_of(rows_from_end: Int) -> Rank {
+  0    => :end
+  1    => :next
+  else => :inner
+}
+
+// Whether a facet near the start and one near the other end only touch, wherever they meet. A next
+// facet just reaches the ends' plane, at its bend. Locked ends are reported where they overlap.
+table only_touch(ends: Ends, near_start: Rank, near_end: Rank) -> Bool {
+  :not_stacked                       | _     | _     => false
+  _                                  | :end  | :next => true
+  _                                  | :next | :end  => true
+  :on_opposite_sides or :one_outside | :end  | :end  => true
+  :on_opposite_sides                 | :next | :next => true
+  _                                  | _     | _     => false
 }
 
 fn Piece.is_level_with(self, other: Piece) -> Bool {
