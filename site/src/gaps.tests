@@ -27,11 +27,16 @@ test "a gap is a third of a line that's under 6 mm, whether it has one gap or tw
     and drawn_of(5.97, both, 100) == "M0,1.99 0,3.98"
   expect drawn_of(6.03, first, 100) == "M0,2 0,6.03"
     and drawn_of(5.97, first, 100) == "M0,1.99 0,5.97"
-  expect drawn_of(4.11, both, 100) == "M0,1.37 0,2.74"
-    and drawn_of(4.08, both, 100) == "M0,1.36 0,2.72"
-  expect drawn_of(2.13, first, 100) == "M0,0.71 0,2.13"
-    and drawn_of(2.07, first, 100) == "M0,0.69 0,2.07"
   expect drawn_of(12.0, both, 25) == "M0,4 0,8" and drawn_of(0.0, both, 100) == "M0,0 0,0"
+}
+
+test "the gaps are a third all the way down to the shortest lines" {
+  for hundredths in 3..600 by 3 {
+    whole = F64(hundredths) / 100.0
+    (third, two_thirds) = (F64(hundredths / 3) / 100.0, F64(hundredths * 2 / 3) / 100.0)
+    expect drawn_of(whole, both, 100) == "M0,{third} 0,{two_thirds}"
+    expect drawn_of(whole, first, 100) == "M0,{third} 0,{whole}"
+  }
 }
 
 fn expect_like_plain(sheet: Sheet, outline: Outline, percent: Percent) {

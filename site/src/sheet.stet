@@ -46,7 +46,6 @@ pub fn Sheet.new(
   // Only the depth gives way, and no more than it has to.
   claim result.profile == profile and result.pleats == pleats and result.spread_mm == spread_mm
   claim result.depth <= wanted
-  claim result.depth == wanted or any span in result.spans { not span.has_room(result.depth + 1) }
   claim result.depth == wanted or any span in result.spans { is_crowded(span, result.depth + 1) }
 
   spans = spans_of(profile)

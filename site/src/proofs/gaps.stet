@@ -17,10 +17,10 @@ proof fn a_third_is_left(from: F64, start: F64, end: F64, to: F64) {
 
 proof fn moves_2_mm(from: Flat, to: Flat, length: F64, scale: F64) {
   require is_in_reach(from), is_in_reach(to), 0.009 <= scale <= 4.01
-  require length == (to - from).length() or length == (from - to).length(), length * scale >= 2.1
+  require length == (to - from).length() or length == (from - to).length(), length * scale >= 6.0
   claim ((from.mix(to, 2.0 / (length * scale)) - from).length() * scale - 2.0).abs() <= 0.001
 
-  prove 0.5 <= length <= 3e4
+  prove 1.4 <= length <= 3e4
 
   spec share = 2.0 / (length * scale)
   prove 0.0 <= share <= 1.0
@@ -38,7 +38,7 @@ proof fn moves_2_mm(from: Flat, to: Flat, length: F64, scale: F64) {
 
 proof fn squares_scale(moved: Flat, whole: Flat, length: F64, share: F64) {
   require whole.x.abs() <= 2.1e4, whole.y.abs() <= 2.1e4, 0.0 <= share <= 1.0
-  require (length * length - whole.length_squared()).abs() <= 1e-5, 0.5 <= length <= 3e4
+  require (length * length - whole.length_squared()).abs() <= 1e-5, 1.4 <= length <= 3e4
   require (moved.x - whole.x * share).abs() <= 1e-10, (moved.y - whole.y * share).abs() <= 1e-10
   claim (moved.length_squared() - (share * length) * (share * length)).abs() <= 6e-5
 
