@@ -1,10 +1,10 @@
 import test_tabs { BrowserTab, css, open_tab }
-import vectors { vec2 }
 import ./design { DepthMm }
+import ./measuring { extent, fitted }
 import ./plain { Plain }
 import ./polygon { Corner }
 import ./profile { Profile }
-import ./reading { earlier_on, extent, facets_on, path_at, profile_on }
+import ./reading { earlier_on, facets_on, path_at, profile_on }
 import ./samples { Sketch, extreme_profiles, profile_of }
 import ./sheet { SpreadMm }
 
@@ -104,14 +104,6 @@ fn expect_drawn(take drawn: List<List<Corner>>, expected: [List<Corner>], mm: F6
   }
 }
 
-// Moves and scales a picture, so that the box around it starts at 0 and has this diagonal.
-fn fitted(shapes: [List<Corner>], diagonal: F64) -> List<List<Corner>> {
-  var low = shapes[0][0]
-  for corner in shapes.flat_map(shape => shape) { low = low.min(corner) }
-  scale = diagonal / extent(shapes).length()
-  shapes.map(shape => shape.map(corner => (corner - low) * scale))
-}
-
 fn expect_like_plain(profile: Profile, pleats: Int, asked: DepthMm, spread: SpreadMm) {
   pairs = profile.points.map(point => (point.x, point.y))
   points = pairs.map(((x, y)) => "{x}-{y}").join("_")
@@ -122,13 +114,7 @@ fn expect_like_plain(profile: Profile, pleats: Int, asked: DepthMm, spread: Spre
   // The page rounds a zigzag's reach, which moves its tips by less than a thousandth of a
   // millimeter.
   depth = depth_on(tab, asked)
-  plain = Plain {
-    points: pairs.map(((x, y)) => vec2(F64(x), F64(y))),
-    pleats,
-    depth,
-    spread: F64(spread),
-  }
-
+  plain = Plain(profile, pleats, depth, spread)
   expect depth <= F64(asked) and plain.narrowest_gap() > 1.999
   expect depth == F64(asked) or Plain { ..plain, depth: depth + 0.1 }.narrowest_gap() < 2.001
 

@@ -1,5 +1,6 @@
 import vectors { Vec3, vec2 }
 import ./design { DepthMm, Design }
+import ./measuring { depth_inside }
 import ./model { Facet, Model }
 import ./outline { Outline }
 import ./plain { Plain }
@@ -159,13 +160,7 @@ test "a ring is warned of just if its paper runs into itself" (
 // inside the cut edge and the strip's sides, so a margin below 0 takes in near misses.
 fn must_cross(design: Design, count: Int, margin_mm: F64) -> Bool {
   sheet = design.sheet()
-  plain = Plain {
-    points: design.profile.points.map(point => vec2(F64(point.x), F64(point.y))),
-    pleats: design.pleats,
-    depth: sheet.depth_mm(),
-    spread: F64(design.spread_mm),
-  }
-
+  plain = Plain.of(sheet)
   edge = polygon.wound(design.outline.edge(sheet))
   shares = List.filled_by(count, i => F64(i) / F64(count - 1))
   (left, right) = (margin_mm / sheet.strip_mm(), 1.0 - margin_mm / sheet.strip_mm())
@@ -178,12 +173,6 @@ fn must_cross(design: Design, count: Int, margin_mm: F64) -> Bool {
     crossings = plain.with_end_lifted(lift).crossings(design.pleats, from, to)
     crossings.any(places => places.all(place => depth_inside(edge, place) > margin_mm))
   }))
-}
-
-fn depth_inside(edge: [Flat], place: Flat) -> F64 {
-  sides = List.filled_by(edge.size, i => (edge[i], edge[(i + 1) % edge.size]))
-  sides.map(((from, to)) => (to - from).normalize_or_zero().cross(place - from)).min()
-    else panic("no edge")
 }
 
 // Ways from the first span to the last, which both lie on y = 0 between x = 1 and 13. Some stay on

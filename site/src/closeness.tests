@@ -1,4 +1,3 @@
-import vectors { vec2 }
 import ./plain { Plain }
 import ./profile { Point, Profile }
 import ./samples { Sketch, extreme_profiles, profile_of }
@@ -6,12 +5,7 @@ import ./sheet { PleatCount, SpreadMm }
 import ./spans { Depth }
 
 fn expect_like_plain(sheet: Sheet, percent: Percent) {
-  plain = Plain {
-    points: sheet.profile.points.map(point => vec2(F64(point.x), F64(point.y))),
-    pleats: sheet.pleats,
-    depth: sheet.depth_mm(),
-    spread: F64(sheet.spread_mm),
-  }
+  plain = Plain.of(sheet)
 
   // Half a hundredth is the figure's rounding, and the page rounds a zigzag's reach too.
   for first in 1..sheet.spans.size - 1 {

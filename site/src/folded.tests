@@ -1,22 +1,15 @@
 import vectors { vec3 }
 import ./form { Form }
+import ./measuring { extent }
 import ./plain { Plain }
-import ./reading { extent }
 import ./samples { Sketch, extreme_profiles }
 import ./sheet { PleatCount, SpreadMm }
 import ./spans { Depth }
 
 fn expect_like_plain(sheet: Sheet) {
-  plain = Plain {
-    points: sheet.profile.points.map(point => vec2(F64(point.x), F64(point.y))),
-    pleats: sheet.pleats,
-    depth: sheet.depth_mm(),
-    spread: F64(sheet.spread_mm),
-  }
-
   Folded { width, height, spread } = Folded(sheet)
   measured = vec3(F64(width.nm), F64(height.nm), F64(spread.nm)) / 1e6
-  expect (measured - plain.outside()).length() < 1e-5
+  expect (measured - Plain.of(sheet).outside()).length() < 1e-5
 
   // The form that she sees has each corner within 0.1 mm of its place.
   form = Form(sheet, 1.0)

@@ -1,7 +1,8 @@
 import test_tabs { BrowserTab, css, open_tab, wait }
+import ./measuring { extent }
 import ./polygon
 import ./presets { Preset }
-import ./reading { extent, facets_on, path_at }
+import ./reading { facets_on, path_at }
 
 with test_tabs
 

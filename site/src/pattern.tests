@@ -1,17 +1,8 @@
+import ./measuring { depth_inside }
 import ./presets { Preset }
 import ./samples { Sketch, profile_of }
 import ./sheet { PleatCount }
 import ./spans { Depth }
-
-// How far inside the edge a place is.
-fn inset(edge: [Flat], place: Flat) -> F64 {
-  distances = List.filled_by(edge.size, i => {
-    side = edge[(i + 1) % edge.size] - edge[i]
-    side.cross(place - edge[i]) / side.length()
-  })
-
-  distances.min() else 0.0
-}
 
 test "however it's cut, a mark ends at the edge, or where ridges and valleys differ by two" (
   sketch: Sketch,
@@ -23,8 +14,8 @@ test "however it's cut, a mark ends at the edge, or where ridges and valleys dif
   var balances = Map<(u64, u64), Int>()
   for mark in pattern.marks {
     for end in [mark.from, mark.to] {
-      expect inset(pattern.edge, end) > -1e-6
-      if inset(pattern.edge, end) < 1e-6 { continue }
+      expect depth_inside(pattern.edge, end) > -1e-6
+      if depth_inside(pattern.edge, end) < 1e-6 { continue }
       balances.get_or_insert((end.x.bits(), end.y.bits()), 0) += if mark.crease.fold == :ridge {
         1
       } else {
@@ -61,7 +52,7 @@ fn expect_marked_inside(sheet: Sheet, outline: Outline) {
 
     for step in 0..=8 {
       place = from.mix(to, F64(step) / 8.0)
-      inside_by = inset(pattern.edge, place)
+      inside_by = depth_inside(pattern.edge, place)
       is_marked = marks.any(mark => distance_to(mark, place) < 1e-6)
       if inside_by.abs() > 1e-5 { expect is_marked == (inside_by > 0.0) }
     }
@@ -95,7 +86,7 @@ test "every outline is convex, and reaches all four sides of the sheet" {
   sheet = Sheet(profile_of([(0, 0), (200, 0)]), 2, 80, 60)
   for outline in Outline.all {
     edge = Pattern(sheet, outline).edge
-    for corner in edge { expect inset(edge, corner).abs() < 1e-9 }
+    for corner in edge { expect depth_inside(edge, corner).abs() < 1e-9 }
     (xs, ys) = (edge.map(corner => corner.x), edge.map(corner => corner.y))
     expect xs.min() == 0.0 and xs.max() == 68.0 and ys.min() == 0.0 and ys.max() == 200.0
   }

@@ -2,8 +2,20 @@
 // and works the other way round: it builds the form from the profile, and measures that to get the
 // sheet.
 import vectors { Vec2, Vec3, vec2, vec3 }
+import ./profile { Profile }
+import ./sheet { Sheet }
 
 pub data Plain { points: List<Vec2<F64>>, pleats: Int, depth: F64, spread: F64 }
+
+pub fn Plain.new(profile: Profile, pleats: Int, depth_mm: F64, spread_mm: Int) -> Plain {
+  points = profile.points.map(point => vec2(F64(point.x), F64(point.y)))
+  Plain { points, pleats, depth: depth_mm, spread: F64(spread_mm) }
+}
+
+// It takes only the numbers that the sheet was made from, and nothing of its layout.
+pub fn Plain.of(sheet: Sheet) -> Plain {
+  Plain(sheet.profile, sheet.pleats, F64(sheet.depth) / 10.0, sheet.spread_mm)
+}
 
 // Its two ends.
 type Segment = List<Vec2<F64>>

@@ -25,14 +25,6 @@ pub fn facets_on(tab: BrowserTab) -> List<List<Corner>> {
   )
 }
 
-// The width and height of the box around some shapes.
-pub fn extent(shapes: [List<Corner>]) -> Corner {
-  corners = shapes.flat_map(shape => shape)
-  var low = corners[0], high = corners[0]
-  for corner in corners { (low, high) = (low.min(corner), high.max(corner)) }
-  high - low
-}
-
 // The profile's points on the board, in millimeters with y going up.
 pub fn profile_on(tab: BrowserTab) -> List<(Int, Int)> {
   path_at(tab, "#board .line")[0].map(at => (at.x.to_int_clamped(), 180 - at.y.to_int_clamped()))

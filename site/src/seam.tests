@@ -1,4 +1,3 @@
-import vectors { vec2 }
 import ./form { Form }
 import ./plain { Plain }
 import ./profile { Profile }
@@ -8,13 +7,7 @@ import ./spans { Depth }
 
 fn expect_like_plain(ring: Profile, pleats: PleatCount, depth: Depth, spread: SpreadMm) {
   sheet = Sheet(ring, pleats, depth, spread)
-  plain = Plain {
-    points: ring.points.map(point => vec2(F64(point.x), F64(point.y))),
-    pleats,
-    depth: sheet.depth_mm(),
-    spread: F64(spread),
-  }
-
+  plain = Plain.of(sheet)
   tenths = F64(tenths_between_ends(sheet, 100))
   expect tenths.is_near(plain.distance_between_ends() * 10.0, 0.5 + 1e-6)
   for percent in [7, 89, 400] {
