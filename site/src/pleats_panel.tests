@@ -1,6 +1,7 @@
 // What the sliders do under a finger, and that no way of letting go leaves a change unsaved.
 import test_tabs { BrowserTab, css, open_blank_tab }
-import ./reading { profile_on, track_at }
+import ./acting { track_at }
+import ./reading { profile_on }
 
 with test_tabs
 
@@ -41,7 +42,7 @@ test "a canceled touch puts a slider back, and the same slide can then be made a
 }
 
 // The parts of the design that a gesture can change, as they're written when they're saved.
-fn shown(tab: BrowserTab) -> Text {
+fn recipe_on(tab: BrowserTab) -> Text {
   amounts = ["Number", "Depth", "Spread"].map(slider => tab.value(slider)).join("_")
   points = profile_on(tab).map(((x, y)) => "{x}-{y}").join("_")
   "\"{amounts}_rectangle_coral_lying_unlit_{points}\""
@@ -77,7 +78,7 @@ test "however a touch ends, what's shown is saved, and any change can be undone"
   tab.resize(390, 1400)
   tab.type("Number", "2")
   tab.reload()
-  before = shown(tab)
+  before = recipe_on(tab)
 
   // On the board, these take hold of a point and of a +.
   (target, (x, y)) = match each(0..5) {
@@ -94,14 +95,14 @@ test "however a touch ends, what's shown is saved, and any change can be undone"
       make(tab, move, target, x, y)
       if is_canceled { tab.cancel_touch() } else { tab.finger_up() }
 
-      expect tab.stored(:local, "design") == shown(tab)
+      expect tab.stored(:local, "design") == recipe_on(tab)
       if move != :back_after_second_finger {
-        if is_canceled { expect shown(tab) == before and tab.is_disabled("Undo") }
-        if move == :across and not is_canceled { expect shown(tab) != before }
+        if is_canceled { expect recipe_on(tab) == before and tab.is_disabled("Undo") }
+        if move == :across and not is_canceled { expect recipe_on(tab) != before }
       }
 
       while tab.is_enabled("Undo") { tab.click("Undo") }
-      expect shown(tab) == before
+      expect recipe_on(tab) == before
     }
   }
 }

@@ -1,5 +1,5 @@
 import test_tabs { BrowserTab, css, open_tab, role }
-import ./reading { choose_several, enter }
+import ./acting { choose_several, copy_link, enter }
 
 with test_tabs
 
@@ -25,8 +25,7 @@ test "the steps say which way to fold each kind of line, and how far to gather t
 
 test "the Vault's pages follow her paper, which is remembered and isn't part of the design" {
   tab = open_tab("/")
-  tab.click("Copy link")
-  link = tab.copied() else panic("no link was copied")
+  link = copy_link(tab)
   tab.click("Print…")
   expect tab.is_checked("A4") and tab.is_visible("The sheet is 295 × 335 mm. Print it:")
   for (paper, percent, pages) in [
@@ -40,10 +39,9 @@ test "the Vault's pages follow her paper, which is remembered and isn't part of 
   tab.press("escape")
   expect tab.is_disabled("Undo") and tab.value("Size") == "100"
   tab.reload()
-  tab.set_clipboard("")
-  tab.click("Copy link")
+  expect copy_link(tab) == link
   tab.click("Print…")
-  expect tab.is_checked("Tabloid") and tab.copied() == link
+  expect tab.is_checked("Tabloid")
 }
 
 test "two tabs share her paper, and another browser doesn't" {

@@ -1,7 +1,8 @@
 import test_tabs { BoundingBox, BrowserTab, css, open_tab }
 import vectors { vec2 }
+import ./acting { enter, print_several }
 import ./polygon { Corner }
-import ./reading { choose_several, enter, expect_printed }
+import ./reading { expect_printed }
 
 with test_tabs
 
@@ -62,10 +63,7 @@ test "every page shows the pattern at her size, moved along to its own part" {
 
   tab = open_tab("/?design=1_40_192_rectangle_gold_lying_unlit_0-0_0-180_240-180")
   enter(tab, "Size", size)
-  tab.click("Print…")
-  choose_several(tab)
-  tab.click("Print")
-  tab.set_printing(true)
+  print_several(tab)
   (frames, patterns) =
     (tab.bounding_boxes(css("figure .area")), tab.bounding_boxes(css("figure use")))
   expect frames.size == pages and patterns.size == pages
@@ -86,9 +84,7 @@ test "a turned pattern has its top edge on the right, and the same lines at any 
 
 test "the second page's area starts 175 mm to the right of the first's" {
   tab = open_tab("/?design=5_12_160_rectangle_gold_lying_unlit_0-0_184-0")
-  tab.click("Print…")
-  choose_several(tab)
-  tab.click("Print")
+  print_several(tab)
   expect_printed(tab, corner => corner)
   expect [1, 2].map(page => view_box(tab, page) else "") == ["0 0 185 253", "175 0 185 253"]
 }
@@ -108,10 +104,7 @@ test "the Leaf at 300% leaves out the pages beside its tip" {
   tab = open_tab("/")
   tab.click("Leaf")
   enter(tab, "Size", "300")
-  tab.click("Print…")
-  tab.click("At your size, 300%, on 10 pages")
-  tab.click("Print")
-  tab.set_printing(true)
+  print_several(tab, choice: "At your size, 300%, on 10 pages")
   expect pages_on(tab) == "1,1 1,2 1,3 2,1 2,2 2,3 3,1 3,2 3,3 4,2"
   expect view_box(tab, 10) == "175 729 185 253"
 }
@@ -119,9 +112,7 @@ test "the Leaf at 300% leaves out the pages beside its tip" {
 test "the Vault at 200% is printed in 3 rows of 4" {
   tab = open_tab("/")
   enter(tab, "Size", "200")
-  tab.click("Print…")
-  choose_several(tab)
-  tab.click("Print")
+  print_several(tab)
   expect_printed(tab, corner => corner * 2.0)
   expect pages_on(tab) == "1,1 1,2 1,3 1,4 2,1 2,2 2,3 2,4 3,1 3,2 3,3 3,4"
   for caption in tab.texts(css("figcaption")) {
@@ -152,10 +143,7 @@ test "each two neighbors have two targets that land on each other, and there are
   tab = open_tab("/")
   tab.click("Leaf")
   enter(tab, "Size", "300")
-  tab.click("Print…")
-  choose_several(tab)
-  tab.click("Print")
-  tab.set_printing(true)
+  print_several(tab)
   expect tab.count(css(".bar")) == 10 and tab.count(css(".tile")) == 10
 
   places = List.filled_by(9, i => (i / 3, i % 3)) + [(3, 1)]

@@ -1,5 +1,7 @@
 import test_tabs { css, open_blank_tab, open_tab }
-import ./reading { path_at, point_on_board, profile_on, pull, vault }
+import ./acting { point_on_board, pull }
+import ./reading { path_at, profile_on }
+import ./samples { vault }
 
 with test_tabs
 

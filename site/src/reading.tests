@@ -1,4 +1,4 @@
-// Reads drawings back from the page, for the page tests.
+// Reads back what the page shows and prints, for the page tests.
 import test_tabs { BrowserTab, css }
 import vectors { vec2 }
 import ./polygon { Corner }
@@ -13,8 +13,12 @@ fn corner_of(text: Str) -> Corner {
   vec2(x.to_float() else panic("no x"), (y else "").to_float() else panic("no y"))
 }
 
+pub fn data_at(tab: BrowserTab, selector: Str) -> Text {
+  tab.attribute(css(selector), "d") else panic("{selector} isn't drawn")
+}
+
 pub fn path_at(tab: BrowserTab, selector: Str) -> List<List<Corner>> {
-  pieces_of(tab.attribute(css(selector), "d") else panic("there's no such path"))
+  pieces_of(data_at(tab, selector))
 }
 
 // The outlines of the form's facets, in the order that they're painted.
@@ -30,53 +34,25 @@ pub fn profile_on(tab: BrowserTab) -> List<(Int, Int)> {
   path_at(tab, "#board .line")[0].map(at => (at.x.to_int_clamped(), 180 - at.y.to_int_clamped()))
 }
 
-pub const vault: List<(Int, Int)> = [
-  (20, 30), (32, 84), (68, 128), (120, 146), (172, 128), (208, 84), (220, 30),
-]
-
-pub fn point_on_board(tab: BrowserTab, x: Int, y: Int) {
-  tab.point_at(css("#board"), F64(x), F64(180 - y))
-}
-
-// Presses at one place on the board and moves to another, but doesn't let go.
-pub fn pull(tab: BrowserTab, from: (Int, Int), to: (Int, Int)) {
-  point_on_board(tab, from.0, from.1)
-  tab.pointer_down()
-  point_on_board(tab, to.0, to.1)
-}
-
 // What each entry of "Earlier designs" says, from the head of the list down.
 pub fn earlier_on(tab: BrowserTab) -> List<Text> { tab.texts(css("#earlier li")) }
 
-pub fn pick_earlier(tab: BrowserTab, index: Int) {
-  tab.click(css("#earlier li:nth-child({index + 1}) button"))
+// These two give the path data of the cut edge, the ridges and the valleys.
+pub fn lines_on_screen(tab: BrowserTab) -> List<Text> {
+  ["paper", "ridge", "valley"].map(class => data_at(tab, "#pattern .{class}"))
 }
 
-// Types over what's in a field, and presses Enter.
-pub fn enter(tab: BrowserTab, field: Str, text: Str) {
-  tab.type(field, text)
-  tab.press("enter")
+pub fn lines_in_print(tab: BrowserTab) -> List<Text> {
+  [1, 2, 3].map(place => data_at(tab, "#printed path:nth-child({place})"))
 }
 
-// The place on a slider's track that stands for an amount. Its thumb is 16 pixels wide.
-pub fn track_at(tab: BrowserTab, slider: Str, amount: Int) -> (F64, F64) {
-  ends = ["min", "max"].map(
-    name => (tab.attribute(slider, name) else "").to_float() else panic("it has no {name}")
-  )
-  box = tab.bounding_box(slider)
-  (8.0 + (box.width - 16.0) * (F64(amount) - ends[0]) / (ends[1] - ends[0]), box.height / 2.0)
-}
-
-// Chooses her size on several pages, in the print dialog.
-pub fn choose_several(tab: BrowserTab) { tab.click(css("#choices input[value=several]")) }
-
-// The printout has the screen's lines, in this order, each moved as `place` says.
+// The printout has the screen's lines, each moved as `place` says.
 pub fn expect_printed(tab: BrowserTab, place: fn(Corner) -> Corner) {
   tab.set_printing(false)
-  shown = ["paper", "ridge", "valley"].map(class => path_at(tab, "#pattern .{class}"))
+  on_screen = lines_on_screen(tab)
   tab.set_printing(true)
-  for i, pieces in shown {
-    printed = path_at(tab, "#printed path:nth-child({i + 1})")
+  for i, data in lines_in_print(tab) {
+    (pieces, printed) = (pieces_of(on_screen[i]), pieces_of(data))
     expect printed.map(piece => piece.size) == pieces.map(piece => piece.size)
     for j, piece in pieces {
       // Both are written to a hundredth of a millimeter, and the tests go up to 200%.

@@ -7,6 +7,11 @@ pub fn profile_of(pairs: [(Int, Int)]) -> Profile {
   Profile.through(points_of(pairs)) else panic("the sample can't be folded")
 }
 
+// The Vault's profile, which is the first that the page shows.
+pub const vault: List<(Int, Int)> = [
+  (20, 30), (32, 84), (68, 128), (120, 146), (172, 128), (208, 84), (220, 30),
+]
+
 // Random points seldom make a profile, so a test asks for a Sketch, which keeps those that do.
 type Across = Int where 0 <= it <= 240
 type Up = Int where 0 <= it <= 180

@@ -1,6 +1,7 @@
 // Holds "Earlier designs" up to its rules, while she works in two tabs.
 import test_tabs { BrowserTab, css, open_tab }
-import ./reading { earlier_on, pick_earlier }
+import ./acting { pick_earlier }
+import ./reading { earlier_on }
 
 with test_tabs
 

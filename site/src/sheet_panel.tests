@@ -1,7 +1,8 @@
 import test_tabs { css, open_tab }
 import vectors { vec2 }
+import ./acting { enter }
 import ./polygon
-import ./reading { enter, expect_printed, facets_on, path_at }
+import ./reading { expect_printed, facets_on, lines_on_screen, path_at }
 
 with test_tabs
 
@@ -64,9 +65,9 @@ test "a leaf is printed and saved just as it's shown" {
   tab.click("Cut to a leaf")
   tab.click("Save as SVG")
   saved = tab.downloads()[0].text().lines()
-  for i, (class, id) in [("paper", "cut"), ("ridge", "ridges"), ("valley", "valleys")] {
-    shown = tab.attribute(css("#pattern .{class}"), "d") else panic("there's no such path")
-    expect saved[i + 1].contains("id=\"{id}\"") and saved[i + 1].contains(" d=\"{shown}\"")
+  on_screen = lines_on_screen(tab)
+  for i, id in ["cut", "ridges", "valleys"] {
+    expect saved[i + 1].contains("id=\"{id}\"") and saved[i + 1].contains(" d=\"{on_screen[i]}\"")
   }
 
   expect_printed(tab, corner => corner * 0.62)

@@ -1,5 +1,6 @@
 import test_tabs { BrowserTab, css, open_tab }
-import ./reading { earlier_on, enter, pick_earlier, track_at }
+import ./acting { copy_link, design_in, enter, pick_earlier, track_at }
+import ./reading { data_at, earlier_on }
 
 with test_tabs
 
@@ -25,8 +26,7 @@ test "a size that isn't a whole number from 25 to 400 is refused" {
 test "the Vault at 200% is linked and listed at that size, and a preset is at 100%" {
   tab = open_tab("/")
   enter(tab, "Size", "200")
-  tab.click("Copy link")
-  friend = open_tab("/?{(tab.copied() else "").cut('?').1 else ""}", browser: "friend")
+  friend = open_tab("/?design={design_in(copy_link(tab))}", browser: "friend")
   expect friend.value("Size") == "200"
   tab.click("Vault")
   expect tab.value("Size") == "100" and earlier_on(tab) == ["7 pleats Coral, 200%"]
@@ -47,8 +47,7 @@ test "an old link, save or entry opens at 100%, and every cut of a link at 125% 
   tab.visit("/?design={old_link}")
   expect tab.value("Number") == "3" and tab.value("Size") == "100"
   enter(tab, "Size", "125")
-  tab.click("Copy link")
-  text = (tab.copied() else "").cut_text("?design=").1 else panic("no link was copied")
+  text = design_in(copy_link(tab))
   for size in 0..=text.size {
     tab.visit("/?design={text.first_bytes(size)}")
     expect tab.has_text(css("body"), "That link is damaged") == (size < text.size)
@@ -58,7 +57,7 @@ test "an old link, save or entry opens at 100%, and every cut of a link at 125% 
 test "at 200% the Vault's lengths are doubled, and its board, sliders and drawings stay" {
   tab = open_tab("/")
   drawings = ["#board .line", "#board .pleats", "#board .grid", "#pattern .ridge", "#form .shadow"]
-  before = drawings.map(path => tab.attribute(css(path), "d") else panic("{path} isn't drawn"))
+  before = drawings.map(path => data_at(tab, path))
   expect tab.texts(css(".slider .number")) == ["7", "14.0 mm", "220 mm"]
   enter(tab, "Size", "200")
   for i, path in drawings { expect tab.attribute(css(path), "d") == before[i] }

@@ -1,6 +1,8 @@
 import test_tabs { css, open_tab }
-import ./reading { earlier_on, pick_earlier, profile_on, vault }
+import ./acting { copy_link, design_in, pick_earlier }
 import ./presets { Preset }
+import ./reading { earlier_on, profile_on }
+import ./samples { vault }
 
 with test_tabs
 
@@ -23,9 +25,7 @@ test "a copied link shows a friend the same sheet" {
   tab = open_tab("/")
   tab.click("Leaf")
   tab.press_in("Bend 2", "shift+up")
-  tab.click("Copy link")
-  (_, query) = (tab.copied() else "").cut('?')
-  friend = open_tab("/?{query else ""}", browser: "friend")
+  friend = open_tab("/?design={design_in(copy_link(tab))}", browser: "friend")
   expect profile_on(friend) == profile_on(tab)
   expect friend.attribute(css("#pattern .ridge"), "d") == tab.attribute(css("#pattern .ridge"), "d")
 }
@@ -144,8 +144,7 @@ test "a copied link opens whole, and is refused wherever it's cut" {
   set_time_limit(5m)
   tab = open_tab("/")
   tab.type("Number", "11")
-  tab.click("Copy link")
-  text = (tab.copied() else "").cut_text("?design=").1 else panic("no link was copied")
+  text = design_in(copy_link(tab))
   friend = open_tab("/?design={text}", browser: "friend")
   expect profile_on(friend) == vault and friend.value("Number") == "11"
   expect not friend.is_visible(damaged)

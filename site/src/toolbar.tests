@@ -1,5 +1,7 @@
 import test_tabs { css, open_tab }
-import ./reading { earlier_on, point_on_board, profile_on, pull, vault }
+import ./acting { point_on_board, pull }
+import ./reading { earlier_on, profile_on }
+import ./samples { vault }
 
 with test_tabs
 

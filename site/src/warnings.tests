@@ -1,6 +1,6 @@
 import test_tabs { css, open_tab }
+import ./acting { choose_several, enter }
 import ./presets { Preset }
-import ./reading { choose_several, enter }
 
 with test_tabs
 
@@ -117,11 +117,11 @@ const all_three =
 test "the print dialog repeats each warning, and she can still print and save" {
   (address, count) = each(("/", 0), (steep, 1), (ring(triangle), 1), (all_three, 3))
   tab = open_tab(address)
-  shown = tab.texts(css("#close-note, #seam-note, #clash-note"))
+  on_page = tab.texts(css("#close-note, #seam-note, #clash-note"))
   tab.click("Print…")
   tab.click("US Letter")
   choose_several(tab)
-  expect shown.size == count and tab.texts(css("dialog .note")) == shown
+  expect on_page.size == count and tab.texts(css("dialog .note")) == on_page
   tab.click("Print")
   expect tab.count(css("dialog")) == 0
   tab.click("Save as SVG")
