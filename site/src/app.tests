@@ -4,11 +4,33 @@ import ./measuring { extent, fitted }
 import ./plain { Plain }
 import ./polygon { Corner }
 import ./profile { Profile }
-import ./reading { earlier_on, facets_on, path_at, profile_on }
+import ./reading { earlier_on, facets_on, lines_on_screen, path_at, profile_on }
 import ./samples { Sketch, extreme_profiles, profile_of }
 import ./sheet { SpreadMm }
 
 with test_tabs
+
+test "README.md's example goes as it says" {
+  tab = open_tab("/")
+  tab.click("Plain")
+  tab.click(css(".plus"))
+  expect tab.texts(css("#board-hint")) == ["Bend 1 is at (120, 130) mm, and turns 44°."]
+  tab.type("Number", "4")
+  tab.type("Spread", "120")
+  expect tab.value("Depth") == "14" and tab.texts(css("#sheet-size")) == ["165 × 216 mm"]
+  expect tab.texts(css(".legend li")) == ["15 ridge folds", "7 valley folds"]
+  expect tab.has_text(css("#depth-note"), "The zigzags stay clear.")
+  linked = open_tab("/?design=4_14_120_rectangle_coral_lying_unlit_20-90_120-130_220-90")
+  expect lines_on_screen(linked) == lines_on_screen(tab)
+
+  tab.click("Print…")
+  expect tab.is_checked("A4") and tab.is_visible("The sheet fits one page at 100%.")
+  expect tab.is_visible("Folded at 100%, it's 205 mm wide, 46 mm high and 120 mm in spread.")
+  tab.click("Print")
+  tab.set_printing(true)
+  [caption] = tab.texts(css("figcaption")) else panic("one page should be printed")
+  expect caption.starts_with("165 × 216 mm, at 100%. Gather to 120 mm across.")
+}
 
 test "the sheet's size and its counts of folds follow the sliders" {
   tab = open_tab("/")

@@ -1,6 +1,6 @@
-// A plain model of the folded paper, to check the page against. It shares no code with the page,
-// and works the other way round: it builds the form from the profile, and measures that to get the
-// sheet.
+// A plain model of the folded paper, to check the page against. It shares no arithmetic with the
+// page, and works the other way round: it builds the form from the profile, and measures that to
+// get the sheet.
 import vectors { Vec2, Vec3, vec2, vec3 }
 import ./profile { Profile }
 import ./sheet { Sheet }
